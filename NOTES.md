@@ -1,0 +1,15 @@
+# Notes
+
+## Open questions about the spec
+- **Should a result wait for the results of earlier runs?** Here it doesn't. It counts as soon as it's reported, and when an earlier one arrives, the later ones are applied again after it. Waiting would let one lost measurement stop all learning.
+- **Is run order the order in which runs are recorded?** Here it is, and the same goes for resets. Neither can be dated back, so record a reset before the machine's next run.
+- **Do biases drift with time or with use?** The spec has no clock, so here they drift with use. A machine that stood idle for a year is as well known as when it stopped, unless it's reset.
+- **Do factors interact?** Here their biases add up, which is what lets a new combination be inferred. A bias that only one pairing has is spread over the pairing's labels.
+
+## Rules that must always hold
+1. The advice I get depends on which results have been reported, and never on the order that they came in. They're applied in run order.
+2. Resetting a machine loses nothing that's known about any other machine, material or label.
+3. If the measured runs can't determine a combination, I'm asked for a pilot run. If they can, I'm not.
+4. Every recommended setting is one of my permitted increments, and no other is nearer to the ideal.
+5. The estimate and its uncertainty are the ones that all my results together justify.
+6. A call that's refused changes nothing.
