@@ -1,0 +1,108 @@
+// The spreads are so wide beside the noise that the answers can be worked out by hand.
+const shop = Process {
+  factors: [Factor { name: "machine", spread: 10.0 }, Factor { name: "alloy", spread: 10.0 }],
+  gain: 2.0,
+  baseline: 20.0,
+  baseline_spread: 10.0,
+  noise: 0.01,
+  increments: Increments { lowest: 10, highest: 60, step: 0.25 },
+}
+
+// With no bias, the setting of 40 would give 100.
+fn Controller.measure(edit self, labels: [Text], measured: F64) {
+  name = "run {@events().size}"
+  @start_run(name, labels, 40)
+  @report(name, measured)
+}
+
+fn with_three_corners() -> Controller {
+  var controller = Controller(shop)
+  controller.measure(["M1", "steel"], 101.0)
+  controller.measure(["M1", "brass"], 104.0)
+  controller.measure(["M2", "steel"], 103.2)
+  controller
+}
+
+test "the first run is a pilot, at the setting that would be right with no bias" {
+  expect Controller(shop).recommend(["M1", "steel"], 100.0) is :needs_pilot(guess)
+    and guess.setting == 40
+    and guess.result_uncertainty.is_near(17.32, 0.01)
+}
+
+test "a combination that was never run is inferred from three that were" {
+  :ready(next) = with_three_corners().recommend(["M2", "brass"], 100.0) else panic("not ready")
+  expect next.setting == 37
+  expect next.ideal_setting.is_near(36.9, 1e-4)
+  expect next.expected_result.is_near(100.2, 1e-4)
+  expect next.setting_uncertainty.is_near(0.00866, 1e-5)
+  expect next.result_uncertainty.is_near(0.02, 1e-5)
+}
+
+test "labels that were each seen still need a pilot if no runs connect them" {
+  var controller = Controller(shop)
+  for _ in 0..50 {
+    controller.measure(["M1", "steel"], 101.0)
+    controller.measure(["M2", "brass"], 104.0)
+  }
+
+  expect controller.recommend(["M1", "brass"], 100.0) is :needs_pilot(_)
+}
+
+test "a pilot only counts once its result is in" {
+  var controller = with_three_corners()
+  controller.start_run("pilot", ["M3", "steel"], 40)
+  expect controller.recommend(["M3", "brass"], 100.0) is :needs_pilot(_)
+  controller.report("pilot", 99.0)
+  expect controller.recommend(["M3", "brass"], 100.0) is :ready(next) and next.setting == 39
+}
+
+test "a target that no setting can reach is flagged, but a pilot comes first" {
+  controller = with_three_corners()
+  expect controller.recommend(["M1", "steel"], 500.0) is :out_of_range(high) and high.setting == 60
+  expect controller.recommend(["M1", "steel"], -1e30) is :out_of_range(low) and low.setting == 10
+  expect controller.recommend(["M9", "steel"], 500.0) is :needs_pilot(_)
+}
+
+test "with a negative gain, a high result calls for a higher setting" {
+  var controller = Controller(Process { ..shop, gain: -2.0, baseline: 180.0 })
+  controller.measure(["M1", "steel"], 104.0)
+  expect controller.recommend(["M1", "steel"], 100.0) is :ready(next)
+    and next.setting == 42
+    and next.setting_uncertainty > 0.0
+}
+
+test "a drifting machine follows its latest run, and not its latest report" {
+  factors: List<Factor> = [Factor { name: "machine", spread: 10.0, drift: 5.0 }]
+  var controller = Controller(Process { ..shop, factors })
+  controller.start_run("monday", ["M1"], 40)
+  controller.start_run("friday", ["M1"], 40)
+  controller.report("friday", 108.0)
+  expect controller.recommend(["M1"], 100.0) is :ready(early) and early.setting == 36
+  controller.report("monday", 100.0)
+  expect controller.recommend(["M1"], 100.0) is :ready(late) and late.setting == 36
+}
+
+test "a process may have no factors" {
+  var controller = Controller(Process { ..shop, factors: [] })
+  expect controller.recommend([], 100.0) is :needs_pilot(_)
+  controller.measure([], 102.0)
+  expect controller.recommend([], 100.0) is :ready(next) and next.setting == 39
+}
+
+test "a mistaken call is refused, and a repeated report counts once" {
+  expect Controller(Process { ..shop, gain: 0.0 }) fails :invalid_process(_)
+
+  var controller = with_three_corners()
+  controller.start_run("open", ["M1", "steel"], 40)
+  before = controller.recommend(["M1", "steel"], 100.0)
+  unusable = each(F64.nan(), F64.infinity(), 9.9e37)
+  expect controller.recommend(["M1"], 100.0) fails :wrong_label_count(2, 1)
+  expect controller.recommend(["M1", "steel"], unusable) fails :unusable_number(_)
+  expect controller.start_run("new", ["M1", "steel", "red"], 40) fails :wrong_label_count(2, 3)
+  expect controller.start_run("run 0", ["M1", "steel"], 40) fails :duplicate_run("run 0")
+  expect controller.report("new", 100.0) fails :unknown_run("new")
+  expect controller.report("open", unusable) fails :unusable_number(_)
+  expect controller.report("run 0", 100.0) fails :already_reported("run 0")
+  controller.report("run 0", 101.0)
+  expect controller.recommend(["M1", "steel"], 100.0) == before
+}
