@@ -3,6 +3,7 @@
 
 pub module
 
+import ./estimator { Estimate }
 import ./history { History }
 import ./increments
 import ./knowledge
@@ -24,6 +25,7 @@ pub type Problem =
   | duplicate_run(Text)
   | unknown_run(Text)
   | already_reported(Text)
+  | unknown_label(Label)
 
 Problem is Shown {
   fn text(self) -> Text {
@@ -35,6 +37,7 @@ Problem is Shown {
       :duplicate_run(name) => "there's already a run named {name}"
       :unknown_run(name) => "there's no run named {name}"
       :already_reported(name) => "run {name} already has a different result"
+      :unknown_label(label) => "no run has had {label.name} as its {label.factor}"
     }
   }
 }
@@ -66,6 +69,9 @@ pub fn Advice.best_guess(self) -> Recommendation {
     :ready(guess) | :needs_pilot(guess) | :out_of_range(guess) => guess
   }
 }
+
+// A share of the error, in the result's units, and its standard deviation.
+pub data Bias { estimate: F64, uncertainty: F64 }
 
 // Controls one setting of one process. The positions say where each run is among the events.
 pub type Controller { history: History, positions: Map<Text, Size> }
@@ -138,6 +144,30 @@ pub fn Controller.report(edit self, name: Str, measured: F64) fails Problem {
   if run.measured == measured { return }
   if run.measured is not none { fail :already_reported(name) }
   @history.revise(position, :run(Run { ..run, measured }))
+}
+
+// Says that a label's bias has changed by an unknown amount, as a machine's does in maintenance.
+// Runs that were already started count as before the reset, whenever their results come in.
+pub fn Controller.reset(edit self, label: Label) fails Problem {
+  claim fails == not (old self).labels().has(label)
+  claim if fails { identical(self, old self) }
+
+  // If a misspelled name were accepted, the real machine would keep its old bias unnoticed.
+  if not @labels().has(label) { fail :unknown_label(label) }
+  @history.add(:reset(label))
+}
+
+// Every label that a run has had, in the order that they first appeared.
+pub fn Controller.labels(self) -> read Set<Label> { @history.knowledge.labels }
+
+// The part of the error that's attributed to a label, or none if no run has had it.
+pub fn Controller.bias(self, label: Label) -> Bias? { @history.knowledge.bias(label).map(as_bias) }
+
+// The part of the error that all runs share.
+pub fn Controller.common_bias(self) -> Bias { as_bias(@history.knowledge.common_bias()) }
+
+fn as_bias(known: Estimate) -> Bias {
+  Bias { estimate: known.mean, uncertainty: known.variance.sqrt() }
 }
 
 fn Controller.check_labels(self, labels: [Text]) fails Problem {

@@ -106,3 +106,51 @@ test "a mistaken call is refused, and a repeated report counts once" {
   controller.report("run 0", 101.0)
   expect controller.recommend(["M1", "steel"], 100.0) == before
 }
+
+const m1 = Label { factor: "machine", name: "M1" }
+const m2 = Label { factor: "machine", name: "M2" }
+const steel = Label { factor: "alloy", name: "steel" }
+const brass = Label { factor: "alloy", name: "brass" }
+
+fn Controller.estimate(self, label: Label) -> F64 { @bias(label)?.estimate else panic("no bias") }
+
+test "the error is attributed to the labels, and the shares add up to it" {
+  controller = with_three_corners()
+  expect controller.labels().keys() == [m1, steel, brass, m2]
+  expect (controller.estimate(m2) - controller.estimate(m1)).is_near(2.2, 1e-4)
+  expect (controller.estimate(brass) - controller.estimate(steel)).is_near(3.0, 1e-4)
+
+  total = controller.common_bias().estimate + controller.estimate(m1) + controller.estimate(brass)
+  expect total.is_near(4.0, 1e-4)
+  expect controller.bias(Label { factor: "machine", name: "M3" }) is none
+}
+
+test "after a reset, one pilot restores a machine for every alloy" {
+  var controller = with_three_corners()
+  controller.reset(m1)
+  expect controller.bias(m1) == Bias { estimate: 0.0, uncertainty: 10.0 }
+  expect controller.recommend(["M1", each("steel", "brass")], 100.0) is :needs_pilot(_)
+
+  // Only M1 ever ran brass, and what it showed about brass is kept.
+  expect controller.recommend(["M2", "brass"], 100.0) is :ready(other) and other.setting == 37
+  controller.measure(["M1", "steel"], 95.0)
+  expect controller.recommend(["M1", "brass"], 100.0) is :ready(next) and next.setting == 41
+}
+
+test "a late result from before a reset teaches about the alloy, and not the serviced machine" {
+  var controller = with_three_corners()
+  controller.start_run("late", ["M1", "zinc"], 40)
+  controller.reset(m1)
+  controller.report("late", 111.0)
+  expect controller.bias(m1) == Bias { estimate: 0.0, uncertainty: 10.0 }
+  expect controller.recommend(["M1", "zinc"], 100.0) is :needs_pilot(_)
+  expect controller.recommend(["M2", "zinc"], 100.0) is :ready(next) and next.setting == 33.5
+}
+
+test "a label that no run has had can't be reset" {
+  var controller = with_three_corners()
+  wrong =
+    each(Label { ..m1, name: "m1" }, Label { ..m1, factor: "alloy" }, Label { ..m1, factor: "" })
+  expect controller.reset(wrong) fails :unknown_label(_)
+  expect controller.events().size == 3
+}
