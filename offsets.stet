@@ -90,6 +90,11 @@ pub fn Controller.process(self) -> read Process { @history.process }
 // Every run and reset so far, in run order.
 pub fn Controller.events(self) -> [Event] { @history.events }
 
+pub fn Controller.run(self, name: Str) -> read Run? {
+  :run(run) = @history.events[try @positions.get(name)] else panic("a position is always a run's")
+  run
+}
+
 // Recommends a setting for the next run. There's one label for each factor, in the same order.
 pub fn Controller.recommend(self, labels: [Text], target: F64) -> Advice fails Problem {
   claim fails == (labels.size != @process().factors.size or not is_usable(target))
@@ -139,11 +144,18 @@ pub fn Controller.report(edit self, name: Str, measured: F64) fails Problem {
   claim if fails { identical(self, old self) }
 
   if not is_usable(measured) { fail :unusable_number(measured) }
-  position = @positions.get(name) else fail :unknown_run(name)
-  :run(run) = @history.events[position] else panic("a position is always a run's")
-  if run.measured == measured { return }
-  if run.measured is not none { fail :already_reported(name) }
-  @history.revise(position, :run(Run { ..run, measured }))
+  earlier = (@run(name) else fail :unknown_run(name)).measured
+  if earlier == measured { return }
+  if earlier is not none { fail :already_reported(name) }
+  @set_result(name, measured)
+}
+
+// Takes back a run's result, as if it had never been reported. Another can then be reported.
+pub fn Controller.withdraw(edit self, name: Str) fails Problem {
+  claim if fails { identical(self, old self) }
+
+  run = @run(name) else fail :unknown_run(name)
+  if run.measured is not none { @set_result(name, none) }
 }
 
 // Says that a label's bias has changed by an unknown amount, as a machine's does in maintenance.
@@ -168,6 +180,11 @@ pub fn Controller.common_bias(self) -> Bias { as_bias(@history.knowledge.common_
 
 fn as_bias(known: Estimate) -> Bias {
   Bias { estimate: known.mean, uncertainty: known.variance.sqrt() }
+}
+
+fn Controller.set_result(edit self, name: Str, measured: F64?) {
+  run = @run(name) else panic("the caller found the run")
+  @history.revise(@positions[name], :run(Run { ..run, measured }))
 }
 
 fn Controller.check_labels(self, labels: [Text]) fails Problem {

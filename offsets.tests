@@ -154,3 +154,18 @@ test "a label that no run has had can't be reset" {
   expect controller.reset(wrong) fails :unknown_label(_)
   expect controller.events().size == 3
 }
+
+test "a withdrawn result leaves no trace, however wild it was" {
+  var controller = with_three_corners()
+  controller.start_run("typo", ["M3", "steel"], 40)
+  controller.measure(["M2", "brass"], 106.2)
+  before = controller.recommend(["M3", "brass"], 100.0)
+  controller.report("typo", 1e29)
+  controller.withdraw("typo")
+  expect controller.recommend(["M3", "brass"], 100.0) == before and before is :needs_pilot(_)
+
+  controller.withdraw("typo")
+  controller.report("typo", 99.0)
+  expect controller.run("typo")?.measured == 99.0
+  expect controller.withdraw("nobody") fails :unknown_run("nobody")
+}
