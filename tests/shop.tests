@@ -1,0 +1,143 @@
+// Random days in a shop, in which the package has to agree with the model and keep its rules.
+
+import offsets { Controller, Factor, Increments, Label, Process, Setting }
+import random
+import ./model { Model }
+
+const all_factors: List<Factor> = [
+  Factor { name: "machine", spread: 2.0, drift: 0.3 },
+  Factor { name: "alloy", spread: 3.0 },
+  Factor { name: "tool", spread: 0.5, drift: 1.0 },
+  Factor { name: "shift", spread: 1.0 },
+]
+
+const names: List<Text> = ["a", "b", "c"]
+
+type FactorCount = Int where 1 <= it <= 4
+
+type Shop { controller: Controller, model: Model, rng: random.Rng, run_count: Int = 0 }
+
+fn Shop.new(factor_count: FactorCount, seed: u32) -> Shop {
+  factors = all_factors[..factor_count]
+  process = Process {
+    factors,
+    gain: model.gain,
+    baseline: model.baseline,
+    baseline_spread: model.baseline_spread,
+    noise: model.noise,
+    increments: Increments { lowest: -5.1, highest: 5, step: 0.3 },
+  }
+
+  Shop { controller: Controller(process), model: Model(factors), rng: random.new(seed) }
+}
+
+fn Shop.pick_labels(edit self) -> List<Text> {
+  List.filled_by(@controller.process().factors.size, _ => names[@rng.below(names.size)])
+}
+
+fn Shop.start_run(edit self) {
+  labels = @pick_labels()
+  setting = Setting(@rng.between(-5, 5))
+  @controller.start_run("{@run_count}", labels, setting)
+  @model.start_run(labels, setting)
+  @run_count += 1
+}
+
+// Picks any run so far, and reports or withdraws its result.
+fn Shop.change_result(edit self, is_reported: Bool) {
+  run = @rng.below(@run_count)
+  measured: F64? = if is_reported { 30.0 + 5.0 * @rng.normal() } else { none }
+  @controller.withdraw("{run}")
+  if measured is some(value) { @controller.report("{run}", value) }
+  @model.set_result(run, measured)
+}
+
+fn Shop.reset(edit self) {
+  factor = @rng.below(@controller.process().factors.size)
+  label = Label { factor: all_factors[factor].name, name: names[@rng.below(names.size)] }
+  if @model.reset(factor, label.name) {
+    @controller.reset(label)
+  } else {
+    expect @controller.reset(label) fails :unknown_label(_)
+  }
+}
+
+fn Shop.step(edit self) {
+  match if @run_count == 0 { 0 } else { @rng.below(20) } {
+    0..=5 => @start_run()
+    6..=17 => @change_result(is_reported: true)
+    18 => @change_result(is_reported: false)
+    else => @reset()
+  }
+}
+
+fn busy_shop(factor_count: FactorCount, seed: u32) -> Shop {
+  var shop = Shop(factor_count, seed)
+  for _ in 0..80 { shop.step() }
+  shop
+}
+
+test "the advice agrees with the model's" (factor_count: FactorCount, seed: u32) {
+  var shop = Shop(factor_count, seed)
+  for _ in 0..80 {
+    shop.step()
+    labels = shop.pick_labels()
+    advice = shop.controller.recommend(labels, 31.0)
+    expect (advice is :needs_pilot(_)) == not shop.model.determines(labels)
+
+    (mean, variance) = shop.model.next_bias(labels)
+    guess = advice.best_guess()
+    unbiased = model.baseline + model.gain * F64(guess.setting)
+    expect guess.ideal_setting.is_near((31.0 - model.baseline - mean) / model.gain, 1e-9)
+    expect guess.expected_result.is_near(unbiased + mean, 1e-9)
+    expect guess.result_uncertainty.is_near((variance + model.noise.powi(2)).sqrt(), 1e-9)
+    expect guess.setting_uncertainty.is_near(variance.sqrt() / -model.gain, 1e-9)
+
+    // The permitted settings go from -5.1 to 4.8.
+    reachable = guess.ideal_setting.clamp(-5.1, 4.8)
+    expect F64(guess.setting).is_near(reachable, 0.15 + 1e-9)
+    expect advice is :needs_pilot(_)
+      or (advice is :ready(_)) == guess.ideal_setting.is_near(reachable, 0.15)
+  }
+}
+
+test "prompt and shuffled reports give the same bits" (factor_count: FactorCount, seed: u32) {
+  var shop = busy_shop(factor_count, seed)
+  var prompt = Controller(shop.controller.process())
+  for event in shop.controller.events() {
+    match event {
+      :reset(label) => prompt.reset(label)
+      :run(run) => {
+        prompt.start_run(run.name, run.labels, run.setting)
+        if run.measured is some(measured) { prompt.report(run.name, measured) }
+      }
+    }
+  }
+
+  for label in prompt.labels() { expect prompt.bias(label) == shop.controller.bias(label) }
+  for _ in 0..10 {
+    labels = shop.pick_labels()
+    expect prompt.recommend(labels, 31.0) == shop.controller.recommend(labels, 31.0)
+  }
+}
+
+test "a reset changes no advice for other machines" (factor_count: FactorCount, seed: u32) {
+  var shop = busy_shop(factor_count, seed)
+  machine = shop.controller.labels().keys()[0]
+  var serviced = copy shop.controller
+  serviced.reset(machine)
+  for _ in 0..30 {
+    labels = shop.pick_labels()
+    before = shop.controller.recommend(labels, 31.0)
+    after = serviced.recommend(labels, 31.0)
+    if labels[0] == machine.name {
+      expect after is :needs_pilot(_)
+      continue
+    }
+
+    expect (after is :needs_pilot(_)) == (before is :needs_pilot(_))
+    expect after.best_guess().ideal_setting == before.best_guess().ideal_setting
+    expect after.best_guess().result_uncertainty
+      .is_near(before.best_guess().result_uncertainty, 1e-9)
+  }
+}
