@@ -3,6 +3,7 @@
 
 pub module
 
+import json { Json }
 import ./estimator { Estimate }
 import ./history { History }
 import ./increments
@@ -26,6 +27,7 @@ pub type Problem =
   | unknown_run(Text)
   | already_reported(Text)
   | unknown_label(Label)
+  | unreadable(Text)
 
 Problem is Shown {
   fn text(self) -> Text {
@@ -38,6 +40,7 @@ Problem is Shown {
       :unknown_run(name) => "there's no run named {name}"
       :already_reported(name) => "run {name} already has a different result"
       :unknown_label(label) => "no run has had {label.name} as its {label.factor}"
+      :unreadable(reason) => "this isn't a saved controller: {reason}"
     }
   }
 }
@@ -132,10 +135,7 @@ pub fn Controller.recommend(self, labels: [Text], target: F64) -> Advice fails P
 pub fn Controller.start_run(edit self, name: Str, labels: [Text], setting: Setting) fails Problem {
   claim if fails { identical(self, old self) }
 
-  @check_labels(labels)
-  if @positions.has(name) { fail :duplicate_run(name) }
-  @positions[name] = @history.events.size
-  @history.add(:run(Run { name, labels, setting }))
+  @add_run(Run { name, labels, setting })
 }
 
 // Reports a run's result, at any time after the run was started. It counts at once, in the run's
@@ -180,6 +180,37 @@ pub fn Controller.common_bias(self) -> Bias { as_bias(@history.knowledge.common_
 
 fn as_bias(known: Estimate) -> Bias {
   Bias { estimate: known.mean, uncertainty: known.variance.sqrt() }
+}
+
+// Only what the user said is saved, so a damaged file can't hold estimates that don't fit its runs.
+data Saved { process: Process, events: List<Event> }
+Saved is Json { is_saved = true }
+
+// Writes the process and its whole history, including the runs that still await results.
+pub fn Controller.to_json(self) -> Text {
+  json.encode(Saved { process: @process(), events: @events() })
+}
+
+// Reads what to_json wrote, and applies its events again, with the checks that they first had.
+pub fn Controller.from_json(text: [u8]) -> Controller fails Problem {
+  saved = json.decode_saved<Saved>(text) catch e { fail :unreadable("{e}") }
+  var controller = Controller(saved.process)
+  for event in take saved.events {
+    match take event {
+      :run(run) => controller.add_run(run)
+      :reset(label) => controller.reset(label)
+    }
+  }
+
+  controller
+}
+
+fn Controller.add_run(edit self, take run: Run) fails Problem {
+  @check_labels(run.labels)
+  if @positions.has(run.name) { fail :duplicate_run(run.name) }
+  if run.measured is some(measured) and not is_usable(measured) { fail :unusable_number(measured) }
+  @positions[run.name] = @history.events.size
+  @history.add(:run(run))
 }
 
 fn Controller.set_result(edit self, name: Str, measured: F64?) {

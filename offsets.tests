@@ -169,3 +169,26 @@ test "a withdrawn result leaves no trace, however wild it was" {
   expect controller.run("typo")?.measured == 99.0
   expect controller.withdraw("nobody") fails :unknown_run("nobody")
 }
+
+const saved: Text = `{"process":{"factors":[{"name":"machine","spread":10}],"gain":2,"baseline":20,`
+  + `"baseline_spread":10,"noise":0.01,"increments":{"lowest":10,"highest":60,"step":0.25}},`
+  + `"events":[{"run":{"name":"one","labels":["M1"],"setting":40,"measured":102}},`
+  + `{"run":{"name":"two","labels":["M2"],"setting":40}},`
+  + `{"reset":{"factor":"machine","name":"M2"}}]}`
+
+test "a result can be reported after a restart" {
+  var controller = Controller.from_json(saved)
+  expect controller.recommend(["M1"], 100.0) is :ready(next) and next.setting == 39
+  controller.report("two", 90.0)
+  expect controller.recommend(["M2"], 100.0) is :needs_pilot(_)
+}
+
+test "a damaged file is refused" {
+  expect Controller.from_json(saved[..100]) fails :unreadable(_)
+  expect Controller.from_json(saved.replace("measured", "measure")) fails :unreadable(_)
+  expect Controller.from_json(saved.replace("0.25", "0")) fails :invalid_process(_)
+  expect Controller.from_json(saved.replace("102", `"NaN"`)) fails :unusable_number(_)
+  expect Controller.from_json(saved.replace("two", "one")) fails :duplicate_run("one")
+  expect Controller.from_json(saved.replace(`["M1"]`, "[]")) fails :wrong_label_count(1, 0)
+  expect Controller.from_json(saved.replace(`["M2"]`, `["M3"]`)) fails :unknown_label(_)
+}

@@ -141,3 +141,12 @@ test "a reset changes no advice for other machines" (factor_count: FactorCount, 
       .is_near(before.best_guess().result_uncertainty, 1e-9)
   }
 }
+
+test "a saved controller reads back with the same bits" (factor_count: FactorCount, seed: u32) {
+  var shop = busy_shop(factor_count, seed)
+  restored = Controller.from_json(shop.controller.to_json())
+  expect restored.process() == shop.controller.process()
+  expect restored.events() == shop.controller.events()
+  labels = shop.pick_labels()
+  expect restored.recommend(labels, 31.0) == shop.controller.recommend(labels, 31.0)
+}
