@@ -1,0 +1,62 @@
+// Times a controller on a simulated plant. Pass the number of runs, and of labels for each of its
+// three factors.
+
+import offsets { Controller, Factor, Increments, Label, Process }
+import random
+
+const plant = Process {
+  factors: [
+    Factor { name: "machine", spread: 2.0, drift: 0.02 },
+    Factor { name: "material", spread: 2.0 },
+    Factor { name: "product", spread: 2.0 },
+  ],
+  gain: 1.0,
+  baseline: 0.0,
+  baseline_spread: 5.0,
+  noise: 0.3,
+  increments: Increments { lowest: 0, highest: 200, step: 0.1 },
+}
+
+// Each result is reported after up to max_delay more runs, and one in a hundred never is.
+fn simulate_plant(run_count: Int, label_count: Int, max_delay: Int) -> Controller {
+  var controller = Controller(plant), rng = random.new(1), due = Map<Int, List<Int>>()
+  for run in 0..run_count {
+    labels = plant.factors.map(_ => "{rng.below(label_count)}")
+    controller.start_run("{run}", labels, controller.recommend(labels, 100.0).best_guess().setting)
+    if rng.chance(0.001) {
+      controller.reset(Label { factor: "machine", name: labels[0] })
+    }
+
+    if rng.chance(0.99) {
+      due.get_or_insert(run + rng.below(max_delay + 1), []).push(run)
+    }
+
+    for finished in due.swap_remove(run) else [] {
+      controller.report("{finished}", 100.0 + rng.normal())
+    }
+  }
+
+  controller
+}
+
+fn main() -> u8 {
+  [run_count, label_count] = Env.args().map(arg => arg.to_int() else 0) else return usage()
+  if run_count < 1 or label_count < 1 { return usage() }
+
+  for max_delay in [0, 50] {
+    start = Clock.monotonic()
+    controller = simulate_plant(run_count, label_count, max_delay)
+    simulated = Clock.monotonic()
+    restored = Controller.from_json(controller.to_json())
+    Console.print("{restored.labels().size} labels, results up to {max_delay} runs late:")
+    Console.print("  {(simulated - start) / run_count} for each run")
+    Console.print("  {Clock.monotonic() - simulated} to save and load")
+  }
+
+  0
+}
+
+fn usage() -> u8 {
+  Log.line("usage: bench RUNS LABELS_PER_FACTOR")
+  2
+}
