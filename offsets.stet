@@ -82,6 +82,9 @@ pub type Controller { history: History, positions: Map<Text, Size> }
   claim every name, position in @positions {
     position < @history.events.size and @history.events[position] is :run(run) and run.name == name
   }
+  claim every position, event in @history.events {
+    if event is :run(run) { @positions.get(run.name) == position }
+  }
 
 pub fn Controller.new(take description: Process) -> Controller fails Problem {
   if description.flaw() is some(flaw) { fail :invalid_process(flaw) }
@@ -133,7 +136,9 @@ pub fn Controller.recommend(self, labels: [Text], target: F64) -> Advice fails P
 // Records the next run, under a name that no other run has. Give the setting that was really used,
 // which needn't be the recommended one, or even a permitted one.
 pub fn Controller.start_run(edit self, name: Str, labels: [Text], setting: Setting) fails Problem {
+  claim fails == (labels.size != @process().factors.size or (old self).run(name) is not none)
   claim if fails { identical(self, old self) }
+  claim if succeeds { @has_added(old self, :run(Run { name, labels, setting })) }
 
   @add_run(Run { name, labels, setting })
 }
@@ -141,7 +146,15 @@ pub fn Controller.start_run(edit self, name: Str, labels: [Text], setting: Setti
 // Reports a run's result, at any time after the run was started. It counts at once, in the run's
 // own place in the order. Reporting the same result again does nothing.
 pub fn Controller.report(edit self, name: Str, measured: F64) fails Problem {
-  claim if fails { identical(self, old self) }
+  claim succeeds
+    == (is_usable(measured)
+      and (old self).run(name) is some(run)
+      and (run.measured is none or run.measured == measured))
+  claim if succeeds and (old self).run(name)?.measured is none {
+    @has_set_result(old self, name, measured)
+  } else {
+    identical(self, old self)
+  }
 
   if not is_usable(measured) { fail :unusable_number(measured) }
   earlier = (@run(name) else fail :unknown_run(name)).measured
@@ -152,7 +165,12 @@ pub fn Controller.report(edit self, name: Str, measured: F64) fails Problem {
 
 // Takes back a run's result, as if it had never been reported. Another can then be reported.
 pub fn Controller.withdraw(edit self, name: Str) fails Problem {
-  claim if fails { identical(self, old self) }
+  claim fails == ((old self).run(name) is none)
+  claim if (old self).run(name)?.measured is not none {
+    @has_set_result(old self, name, none)
+  } else {
+    identical(self, old self)
+  }
 
   run = @run(name) else fail :unknown_run(name)
   if run.measured is not none { @set_result(name, none) }
@@ -162,7 +180,7 @@ pub fn Controller.withdraw(edit self, name: Str) fails Problem {
 // Runs that were already started count as before the reset, whenever their results come in.
 pub fn Controller.reset(edit self, label: Label) fails Problem {
   claim fails == not (old self).labels().has(label)
-  claim if fails { identical(self, old self) }
+  claim if succeeds { @has_added(old self, :reset(label)) } else { identical(self, old self) }
 
   // If a misspelled name were accepted, the real machine would keep its old bias unnoticed.
   if not @labels().has(label) { fail :unknown_label(label) }
@@ -221,4 +239,23 @@ fn Controller.set_result(edit self, name: Str, measured: F64?) {
 fn Controller.check_labels(self, labels: [Text]) fails Problem {
   expected = @process().factors.size
   if labels.size != expected { fail :wrong_label_count(expected, labels.size) }
+}
+
+// These definitions are only for the claims above.
+
+spec fn Controller.has_added(self, before: Controller, event: Event) -> Bool {
+  identical(@process(), before.process()) and identical(@events(), before.events() + [event])
+}
+
+// The named run has this result, and no other event has changed or moved.
+spec fn Controller.has_set_result(self, before: Controller, name: Str, measured: F64?) -> Bool {
+  identical(@process(), before.process())
+    and @events().size == before.events().size
+    and every at, event in before.events() {
+      if event is :run(run) and run.name == name {
+        identical(@events()[at], :run(Run { ..run, measured }))
+      } else {
+        identical(@events()[at], event)
+      }
+    }
 }

@@ -1,0 +1,40 @@
+// Laws about several calls. This file is only here for its proofs, and users can't import it.
+
+import ./offsets { Controller }
+
+// Nothing but the process and the events in run order affects the advice.
+pub proof fn same_events_give_the_same_advice(
+  a: Controller,
+  b: Controller,
+  labels: [Text],
+  target: F64,
+) {
+  require identical(a.process(), b.process()), identical(a.events(), b.events())
+
+  claim if a.recommend(labels, target) returns advice {
+    identical(b.recommend(labels, target), advice)
+  }
+}
+
+// Swapping two reports leads to the same events, and any order can be reached by such swaps.
+pub fn report_in_both_orders(
+  controller: Controller,
+  a: Str,
+  x: F64,
+  b: Str,
+  y: F64,
+) -> (Controller, Controller) {
+  require a != b
+
+  claim if succeeds {
+    identical(result.0.process(), result.1.process())
+      and identical(result.0.events(), result.1.events())
+  }
+
+  var forward = copy controller, backward = copy controller
+  forward.report(a, x)
+  forward.report(b, y)
+  backward.report(b, y)
+  backward.report(a, x)
+  (forward, backward)
+}
