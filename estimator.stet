@@ -32,13 +32,11 @@ pub fn Estimator.add(edit self, variance: F64) -> Int {
 
 // Estimates the sum of the biases in some slots.
 pub fn Estimator.estimate(self, slots: [Int]) -> Estimate {
-  var variance = slots.sum(slot => @drifts[slot])
-  for column in @columns {
-    weight = column.weight_of(slots)
-    variance += column.variance * weight * weight
-  }
+  Estimate { mean: slots.sum(slot => @means[slot]), variance: @variance_of(slots) }
+}
 
-  Estimate { mean: slots.sum(slot => @means[slot]), variance }
+pub fn Estimator.estimate_one(self, slot: Int) -> Estimate {
+  Estimate { mean: @means[slot], variance: @variance_of([slot]) }
 }
 
 pub fn Estimator.drift(edit self, slot: Int, variance: F64) { @drifts[slot] += variance }
@@ -82,6 +80,16 @@ pub fn Estimator.restart(edit self, slot: Int, variance: F64) {
   // The bias's own column also held some of the variance of earlier ones, which they have to keep.
   removed = replace(edit @columns[slot], Column { above: List.filled(slot, 0.0), variance })
   add_variance(edit @columns, removed.above, removed.variance)
+}
+
+fn Estimator.variance_of(self, slots: [Int]) -> F64 {
+  var variance = slots.sum(slot => @drifts[slot])
+  for column in @columns {
+    weight = column.weight_of(slots)
+    variance += column.variance * weight * weight
+  }
+
+  variance
 }
 
 // Adds up this column of U over the rows in slots.

@@ -40,6 +40,7 @@ pub fn Increments.round(self, ideal: F64) -> Setting {
   require @is_valid(), not ideal.is_nan()
 
   claim @permits(result)
+  claim if Setting.from_float(ideal, :half_even) is some(wanted) { result == @nearest(wanted) }
 
   // A number that's too large to be a Setting is beyond one end of the range.
   nearer_end = if ideal < 0.0 { @lowest } else { @highest }

@@ -29,6 +29,8 @@ pub fn Knowledge.new(process: Process) -> Knowledge {
 }
 
 pub fn Knowledge.after(take self, process: Process, event: Event) -> Knowledge {
+  claim if event is :reset(label) { result.keeps_other_means(old self, label) }
+
   var knowledge = take self
   match event {
     :run(run) => knowledge.apply_run(process, run)
@@ -38,9 +40,9 @@ pub fn Knowledge.after(take self, process: Process, event: Event) -> Knowledge {
   knowledge
 }
 
-pub fn Knowledge.common_bias(self) -> Estimate { @estimator.estimate([common_slot]) }
+pub fn Knowledge.common_bias(self) -> Estimate { @estimator.estimate_one(common_slot) }
 
-pub fn Knowledge.bias(self, label: Label) -> Estimate? { @estimator.estimate([try @slot(label)]) }
+pub fn Knowledge.bias(self, label: Label) -> Estimate? { @estimator.estimate_one(try @slot(label)) }
 
 // Estimates the total bias of a run with these labels, if it were the next one.
 pub fn Knowledge.next_bias(self, process: Process, labels: [Text]) -> Estimate {
@@ -59,6 +61,12 @@ pub fn Knowledge.next_bias(self, process: Process, labels: [Text]) -> Estimate {
 
 // Whether the measured runs determine the total bias of a run with these labels.
 pub fn Knowledge.determines(self, process: Process, labels: [Text]) -> Bool {
+  claim if result {
+    every at, factor in process.factors {
+      @labels.has(Label { factor: factor.name, name: labels[at] })
+    }
+  }
+
   var slots: List<Int> = [common_slot]
   for at, factor in process.factors {
     slots.push(@slot(Label { factor: factor.name, name: labels[at] }) else return false)
@@ -83,6 +91,8 @@ fn Knowledge.apply_run(edit self, process: Process, run: Run) {
 }
 
 fn Knowledge.apply_reset(edit self, process: Process, label: Label) {
+  claim @keeps_other_means(old self, label)
+
   slot = @slot(label) else panic("only a label that has been run is reset")
   factor = process.factor(label.factor) else panic("a label that has been run has a factor")
   @estimator.restart(slot, factor.spread.powi(2))
@@ -99,3 +109,9 @@ fn Knowledge.slot_or_add(edit self, take label: Label, spread: F64) -> Int {
 }
 
 fn Knowledge.add_bias(edit self, spread: F64) { @blind_spots.add(@estimator.add(spread.powi(2))) }
+
+pub spec fn Knowledge.keeps_other_means(self, before: Knowledge, label: Label) -> Bool {
+  identical(@labels, before.labels) and every at, other in @labels.keys() {
+    other == label or identical(@estimator.means.get(1 + at), before.estimator.means.get(1 + at))
+  }
+}

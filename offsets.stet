@@ -106,7 +106,18 @@ pub fn Controller.recommend(self, labels: [Text], target: F64) -> Advice fails P
   claim fails == (labels.size != @process().factors.size or not is_usable(target))
   claim if succeeds { @process().increments.permits(result.best_guess().setting) }
   claim if succeeds {
+    result.best_guess().setting == @process().increments.round(result.best_guess().ideal_setting)
+  }
+
+  claim if succeeds {
     (result is :needs_pilot(_)) == not @history.knowledge.determines(@process(), labels)
+  }
+
+  // A label that has never been run is never sent straight to production.
+  claim if succeeds and result is not :needs_pilot(_) {
+    every at, factor in @process().factors {
+      @labels().has(Label { factor: factor.name, name: labels[at] })
+    }
   }
 
   @check_labels(labels)
@@ -181,6 +192,13 @@ pub fn Controller.withdraw(edit self, name: Str) fails Problem {
 pub fn Controller.reset(edit self, label: Label) fails Problem {
   claim fails == not (old self).labels().has(label)
   claim if succeeds { @has_added(old self, :reset(label)) } else { identical(self, old self) }
+
+  // No other label's estimate is disturbed.
+  claim every other: Label {
+    if other != label and (old self).bias(other) returns before and @bias(other) returns after {
+      identical(after?.estimate, before?.estimate)
+    }
+  }
 
   // If a misspelled name were accepted, the real machine would keep its old bias unnoticed.
   if not @labels().has(label) { fail :unknown_label(label) }
