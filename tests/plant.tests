@@ -1,0 +1,87 @@
+// The controller in a closed loop with a simulated plant, whose true biases the tests know.
+
+import offsets { Controller, Factor, Increments, Label, Process }
+import random
+
+const plant = Process {
+  factors: [
+    Factor { name: "machine", spread: 3.0, drift: 0.1 },
+    Factor { name: "material", spread: 3.0 },
+  ],
+  gain: 2.0,
+  baseline: 20.0,
+  baseline_spread: 5.0,
+  noise: 0.5,
+  increments: Increments { lowest: 0, highest: 100, step: 0.05 },
+}
+
+test "production stays on target, and misses by as much as the uncertainty says" {
+  var controller = Controller(plant), rng = random.new(each(1, 2, 3))
+  var machines = List.filled_by(5, _ => 3.0 * rng.normal())
+  materials = List.filled_by(8, _ => 3.0 * rng.normal())
+  var lab = List<(Text, F64)>(), misses = List<F64>(), scores = List<F64>()
+  for run in 0..3000 {
+    (machine, material) = (rng.below(5), rng.below(8))
+    if run % 500 == 499 {
+      machines[machine] = 3.0 * rng.normal()
+      controller.reset(Label { factor: "machine", name: "{machine}" })
+    }
+
+    labels: List<Text> = ["{machine}", "{material}"]
+    advice = controller.recommend(labels, 100.0)
+    guess = advice.best_guess()
+    machines[machine] += 0.1 * rng.normal()
+    bias = -4.0 + machines[machine] + materials[material]
+    measured = 20.0 + 2.0 * F64(guess.setting) + bias + 0.5 * rng.normal()
+    scores.push((measured - guess.expected_result) / guess.result_uncertainty)
+    if advice is :ready(_) { misses.push(measured - 100.0) }
+
+    // The lab has a backlog, which it works through in no order.
+    controller.start_run("{run}", labels, guess.setting)
+    lab.push(("{run}", measured))
+    if lab.size > 8 {
+      (name, result) = lab.swap_remove(rng.below(lab.size))
+      controller.report(name, result)
+    }
+  }
+
+  // With no control the misses would be about 6, and noise alone makes them 0.5.
+  expect misses.size > 2900 and root_mean_square(misses) < 0.62
+  expect root_mean_square(scores).is_near(1.0, 0.05)
+}
+
+fn root_mean_square(xs: [F64]) -> F64 { (xs.sum(x => x * x) / F64(xs.size)).sqrt() }
+
+// The results have no noise here, so any error beyond the assumed noise comes from rounding.
+test "the most extreme processes that are accepted still find the right answer" {
+  noise = each(1e-30, 1e-3, 1e20)
+  scales: List<F64> = [1e-30, noise, noise * 1e9]
+  process = Process {
+    ..plant,
+    factors: [
+      Factor { name: "machine", spread: scales[each(0..3)], drift: each(0.0, 1e-200, noise * 1e9) },
+      Factor { name: "material", spread: noise * 1e9 },
+    ],
+    gain: each(1e-30, -1e30),
+    baseline: 0.0,
+    baseline_spread: scales[each(0..3)],
+    noise,
+  }
+
+  var controller = Controller(process), rng = random.new(1)
+  for run in 0..200 {
+    material = rng.below(4)
+    labels: List<Text> = ["{rng.below(3)}", "{material}"]
+    measured = noise * 1e6 * F64(material)
+    controller.start_run("{run}", labels, 0)
+    controller.report("{run}", measured)
+
+    guess = controller.recommend(labels, 0.0).best_guess()
+    expected_at_zero = -guess.ideal_setting * process.gain
+    expect expected_at_zero.is_near(measured, noise)
+    expect noise * 0.999 <= guess.result_uncertainty <= noise * 1.001e9
+    if run % 20 == 19 {
+      controller.reset(Label { factor: "machine", name: labels[0] })
+    }
+  }
+}
