@@ -13,3 +13,15 @@
 4. Every recommended setting is one of my permitted increments, and no other is nearer to the ideal.
 5. The estimate and its uncertainty are the ones that all my results together justify.
 6. A call that's refused changes nothing.
+
+## Other rules
+- A combination that's both undetermined and out of range is flagged for a pilot.
+- A target is out of range when the ideal setting is more than half a step beyond the first or last permitted one.
+- When two permitted settings are equally near, the lower is recommended.
+- A pilot is an ordinary run, and its combination stays flagged until a result that determines it is reported.
+- Drift widens the uncertainty, and never asks for a pilot by itself.
+- The setting that a run used needn't be a permitted one.
+- Reporting the same result again does nothing, and so does withdrawing from a run that has none. A different result is refused until the first is withdrawn.
+- No result is rejected as an outlier.
+- Resetting a label that no run has had is refused, since it's probably misspelled.
+- Names of runs, factors and labels are compared exactly, including case and spaces. A run's name can't be used twice.
