@@ -74,7 +74,7 @@ These hold for calls that return.
 - Results are applied in run order. After every call, what the controller knows is exactly what applying its runs and resets in order would give. A report changes only its own run, and swapping two runs' reports changes no advice.
 - A reset removes no run or result, and leaves every other label's estimate exactly as it was. That it also keeps their uncertainties, and which combinations are determined, is only tested.
 - A recommended setting is always a permitted one. No other is nearer to the ideal setting, once that's rounded to nine places, provided that it fits in a `Setting`.
-- A combination with a label that no run has had is always flagged for a pilot. Flagging the other undetermined combinations is only tested.
+- A combination with a label that isn't in `labels()` is always flagged for a pilot. That `labels()` has only the labels that were run, and flagging the other undetermined combinations, are only tested.
 - A refused `start_run`, `report`, `withdraw` or `reset` changes nothing.
 
 ## What's only tested
@@ -94,4 +94,4 @@ The whole history is kept, at about 600 bytes a run at the peak of a save and lo
 | 300 | 20,000 | 0.1 ms | 0.7 ms | 1.4 s |
 | 1,000 | 3,000 | 1.6 ms | 11 ms | 3 s |
 
-With more factors, the exact pilot test is slower until the runs have connected the labels. Six factors of 100 labels each, combined at random, averaged 5 ms and 72 ms over their first 700 runs.
+With more factors, the exact pilot test is slower until the runs have connected the labels. Six factors of 100 labels each, combined at random, averaged 5 ms and 72 ms over their first 700 runs. With 160 labels each, that benchmark took over three minutes for 1,500 runs.
