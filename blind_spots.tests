@@ -48,3 +48,20 @@ test "weights of any size are exact" {
   spots.measure([450])
   expect spots.is_determined([0])
 }
+
+type Slot = Int where 0 <= it < 6
+type Step = measure(Set<Slot>) | restart(Slot)
+
+test "each spot keeps its pivot to itself" (steps: List<Step>) {
+  var spots = after_measuring(6, [])
+  for step in steps {
+    match step {
+      :measure(slots) => spots.measure(slots.map(slot => Int(slot)))
+      :restart(slot) => spots.restart(slot)
+    }
+
+    for i, spot in spots.spots {
+      for j, other in spots.spots { expect other.weights.has(spot.pivot) == (i == j) }
+    }
+  }
+}
