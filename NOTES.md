@@ -16,7 +16,7 @@
 
 ## Other rules
 - A combination that's both undetermined and out of range is flagged for a pilot.
-- A target is out of range when the ideal setting is more than half a step beyond the first or last permitted one.
+- A target is out of range when the ideal setting, rounded to nine places, is more than half a step beyond the first or last permitted one. Exactly half a step is in range.
 - When two permitted settings are equally near, the lower is recommended.
 - A pilot is an ordinary run, and its combination stays flagged until a result that determines it is reported.
 - Drift widens the uncertainty, and never asks for a pilot by itself.

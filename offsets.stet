@@ -6,7 +6,7 @@ pub module
 import json { Json }
 import ./estimator { Estimate }
 import ./history { History }
-import ./increments
+import ./increments { in_units }
 import ./knowledge
 import ./process { is_usable }
 
@@ -104,9 +104,22 @@ pub fn Controller.run(self, name: Str) -> read Run? {
 // Recommends a setting for the next run. There's one label for each factor, in the same order.
 pub fn Controller.recommend(self, labels: [Text], target: F64) -> Advice fails Problem {
   claim fails == (labels.size != @process().factors.size or not is_usable(target))
-  claim if succeeds { @process().increments.permits(result.best_guess().setting) }
   claim if succeeds {
-    result.best_guess().setting == @process().increments.round(result.best_guess().ideal_setting)
+    guess = result.best_guess()
+    @process().increments.is_nearest(guess.setting, in_units(guess.ideal_setting))
+  }
+
+  // A setting is only ready if it's within half a step of the ideal one.
+  claim if succeeds and result is :ready(next) {
+    @process().increments.is_within_half_a_step(next.setting, in_units(next.ideal_setting))
+  }
+
+  // A target is only out of range if no permitted setting is that near.
+  claim if succeeds and result is :out_of_range(next) {
+    every setting: Setting {
+      not (@process().increments.permits(setting)
+        and @process().increments.is_within_half_a_step(setting, in_units(next.ideal_setting)))
+    }
   }
 
   claim if succeeds {
