@@ -4,7 +4,10 @@
 import offsets { Factor, Setting }
 
 // A label between two of its resets, and how many runs had had it by then, counting this one.
-data Usage { label: Text, resets: Int, runs: Int }
+data Usage { factor: Int, label: Text, resets: Int, runs: Int }
+
+// A sum of biases, such as a run's.
+data Sum { has_common: Bool, usages: List<Usage> }
 
 data Job { usages: List<Usage>, setting: F64, measured: F64? }
 
@@ -40,29 +43,44 @@ pub fn Model.reset(edit self, factor: Int, label: Text) -> Bool {
 fn Model.next_usages(self, labels: [Text]) -> List<Usage> {
   List.filled_by(labels.size, factor => {
     usage = @latest.get((factor, labels[factor]))
-      else Usage { label: labels[factor], resets: 0, runs: 0 }
+      else Usage { factor, label: labels[factor], resets: 0, runs: 0 }
     Usage { ..usage, runs: usage.runs + 1 }
   })
 }
 
-// Two runs' biases have in common each label that they share, and its drift up to the earlier run.
-fn Model.covariance(self, a: [Usage], b: [Usage]) -> F64 {
-  var total = baseline_spread * baseline_spread
-  for i, factor in @factors {
-    if a[i].label == b[i].label and a[i].resets == b[i].resets {
-      total += factor.spread.powi(2) + factor.drift.powi(2) * F64(min(a[i].runs, b[i].runs))
+// Two sums of biases have in common the common bias, and the labels that they share.
+fn Model.covariance(self, a: Sum, b: Sum) -> F64 {
+  var total = if a.has_common and b.has_common { baseline_spread * baseline_spread } else { 0.0 }
+  for x in a.usages {
+    for y in b.usages {
+      if x.factor == y.factor and x.label == y.label and x.resets == y.resets {
+        // They share the label's drift up to the earlier of them.
+        factor = @factors[x.factor]
+        total += factor.spread.powi(2) + factor.drift.powi(2) * F64(min(x.runs, y.runs))
+      }
     }
   }
 
   total
 }
 
-// The mean and variance of the next run's bias, given the results. It writes down the joint normal
-// distribution of the measured runs and the next one, and eliminates the measured ones.
 pub fn Model.next_bias(self, labels: [Text]) -> (F64, F64) {
+  @estimate(Sum { has_common: true, usages: @next_usages(labels) })
+}
+
+pub fn Model.common_bias(self) -> (F64, F64) { @estimate(Sum { has_common: true, usages: [] }) }
+
+// A label's bias as its latest run or reset left it, or none if no run has had it.
+pub fn Model.bias(self, factor: Int, label: Text) -> (F64, F64)? {
+  @estimate(Sum { has_common: false, usages: [try @latest.get((factor, label))] })
+}
+
+// The mean and variance of a sum, given the results. It writes down the joint normal distribution
+// of the measured runs and that sum, and eliminates the measured runs.
+fn Model.estimate(self, sum: Sum) -> (F64, F64) {
   measured = @jobs.filter(job => job.measured is not none)
-  runs = measured.map(job => job.usages) + [@next_usages(labels)]
-  var matrix = runs.map(a => runs.map(b => @covariance(a, b)))
+  sums = measured.map(job => Sum { has_common: true, usages: job.usages }) + [sum]
+  var matrix = sums.map(a => sums.map(b => @covariance(a, b)))
   var errors = measured.map(job => (job.measured else 0.0) - baseline - gain * job.setting) + [0.0]
   last = measured.size
   for i in 0..last {

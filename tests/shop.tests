@@ -1,6 +1,6 @@
 // Random days in a shop, in which the package has to agree with the model and keep its rules.
 
-import offsets { Controller, Factor, Increments, Label, Process, Setting }
+import offsets { Bias, Controller, Factor, Increments, Label, Process, Setting }
 import random
 import ./model { Model }
 
@@ -35,6 +35,15 @@ fn Shop.pick_labels(edit self) -> List<Text> {
   List.filled_by(@controller.process().factors.size, _ => names[@rng.below(names.size)])
 }
 
+fn Shop.pick_label(edit self) -> Label {
+  factor = @rng.below(@controller.process().factors.size)
+  Label { factor: all_factors[factor].name, name: names[@rng.below(names.size)] }
+}
+
+fn factor_of(label: Label) -> Int {
+  all_factors.find_where(factor => factor.name == label.factor) else panic("no such factor")
+}
+
 fn Shop.start_run(edit self) {
   labels = @pick_labels()
   setting = Setting(@rng.between(-5, 5))
@@ -53,9 +62,8 @@ fn Shop.change_result(edit self, is_reported: Bool) {
 }
 
 fn Shop.reset(edit self) {
-  factor = @rng.below(@controller.process().factors.size)
-  label = Label { factor: all_factors[factor].name, name: names[@rng.below(names.size)] }
-  if @model.reset(factor, label.name) {
+  label = @pick_label()
+  if @model.reset(factor_of(label), label.name) {
     @controller.reset(label)
   } else {
     expect @controller.reset(label) fails :unknown_label(_)
@@ -77,28 +85,57 @@ fn busy_shop(factor_count: FactorCount, seed: u32) -> Shop {
   shop
 }
 
+fn Shop.check_advice(self, labels: [Text]) {
+  advice = @controller.recommend(labels, 31.0)
+  expect (advice is :needs_pilot(_)) == not @model.determines(labels)
+
+  (mean, variance) = @model.next_bias(labels)
+  guess = advice.best_guess()
+  unbiased = model.baseline + model.gain * F64(guess.setting)
+  expect guess.ideal_setting.is_near((31.0 - model.baseline - mean) / model.gain, 1e-9)
+  expect guess.expected_result.is_near(unbiased + mean, 1e-9)
+  expect guess.result_uncertainty.is_near((variance + model.noise.powi(2)).sqrt(), 1e-9)
+  expect guess.setting_uncertainty.is_near(variance.sqrt() / -model.gain, 1e-9)
+
+  // The permitted settings go from -5.1 to 4.8.
+  reachable = guess.ideal_setting.clamp(-5.1, 4.8)
+  expect F64(guess.setting).is_near(reachable, 0.15 + 1e-9)
+  expect advice is :needs_pilot(_)
+    or (advice is :ready(_)) == guess.ideal_setting.is_near(reachable, 0.15)
+}
+
+fn Shop.check_bias(self, label: Label) {
+  expected = @model.bias(factor_of(label), label.name)
+  expect @controller.labels().has(label) == (expected is not none)
+  expect agrees(@controller.bias(label), expected)
+}
+
+fn agrees(bias: Bias?, expected: (F64, F64)?) -> Bool {
+  (mean, variance) = expected else return bias is none
+  bias is some(found)
+    and found.estimate.is_near(mean, 1e-9)
+    and found.uncertainty.is_near(variance.sqrt(), 1e-9)
+}
+
 test "the advice agrees with the model's" (factor_count: FactorCount, seed: u32) {
   var shop = Shop(factor_count, seed)
   for _ in 0..80 {
     shop.step()
     labels = shop.pick_labels()
-    advice = shop.controller.recommend(labels, 31.0)
-    expect (advice is :needs_pilot(_)) == not shop.model.determines(labels)
-
-    (mean, variance) = shop.model.next_bias(labels)
-    guess = advice.best_guess()
-    unbiased = model.baseline + model.gain * F64(guess.setting)
-    expect guess.ideal_setting.is_near((31.0 - model.baseline - mean) / model.gain, 1e-9)
-    expect guess.expected_result.is_near(unbiased + mean, 1e-9)
-    expect guess.result_uncertainty.is_near((variance + model.noise.powi(2)).sqrt(), 1e-9)
-    expect guess.setting_uncertainty.is_near(variance.sqrt() / -model.gain, 1e-9)
-
-    // The permitted settings go from -5.1 to 4.8.
-    reachable = guess.ideal_setting.clamp(-5.1, 4.8)
-    expect F64(guess.setting).is_near(reachable, 0.15 + 1e-9)
-    expect advice is :needs_pilot(_)
-      or (advice is :ready(_)) == guess.ideal_setting.is_near(reachable, 0.15)
+    shop.check_advice(labels)
   }
+}
+
+test "each bias and its uncertainty agree with the model's" (factor_count: FactorCount, seed: u32) {
+  var shop = Shop(factor_count, seed)
+  for _ in 0..80 {
+    shop.step()
+    expect agrees(shop.controller.common_bias(), shop.model.common_bias())
+    label = shop.pick_label()
+    shop.check_bias(label)
+  }
+
+  for label in shop.controller.labels() { shop.check_bias(label) }
 }
 
 test "prompt and shuffled reports give the same bits" (factor_count: FactorCount, seed: u32) {
