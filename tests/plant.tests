@@ -85,3 +85,47 @@ test "the most extreme processes that are accepted still find the right answer" 
     }
   }
 }
+
+// The rotations in a reset round, so this can't be exact. It's hardest where the biases start far
+// less certain than a measurement is, and some sums are then known a billion times better.
+test "a reset keeps the other uncertainties, however wide the spreads are" (seed: u32) {
+  var rng = random.new(seed)
+  scales: List<F64> = [1e-30, 1e-3, 1.0, 1e4, 1e9]
+  factors = ["machine", "material", "tool"].map(name => Factor {
+    name,
+    spread: scales[rng.below(5)],
+    drift: if rng.chance(0.5) { 0.0 } else { scales[rng.below(5)] },
+  })
+
+  var controller =
+    Controller(Process { ..plant, factors, baseline_spread: scales[rng.below(5)], noise: 1.0 })
+  for run in 0..40 {
+    labels = factors.map(_ => "{rng.below(3)}")
+    controller.start_run("{run}", labels, 0)
+    if rng.chance(0.9) { controller.report("{run}", rng.normal()) }
+    if rng.chance(0.7) { continue }
+
+    at = rng.below(3)
+    serviced = Label { factor: factors[at].name, name: labels[at] }
+    before = copy controller
+    controller.reset(serviced)
+    expect is_kept(controller.common_bias().uncertainty, before.common_bias().uncertainty)
+    for label in before.labels() {
+      expect label == serviced
+        or is_kept(controller.bias(label)?.uncertainty, before.bias(label)?.uncertainty)
+    }
+
+    for _ in 0..10 {
+      others = factors.map(_ => "{rng.below(3)}")
+      expect others[at] == serviced.name
+        or is_kept(
+          controller.recommend(others, 0.0).best_guess().result_uncertainty,
+          before.recommend(others, 0.0).best_guess().result_uncertainty,
+        )
+    }
+  }
+}
+
+fn is_kept(after: F64?, before: F64?) -> Bool {
+  after is some(a) and before is some(b) and a.is_near(b, b * 1e-6)
+}

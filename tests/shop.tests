@@ -11,13 +11,17 @@ const all_factors: List<Factor> = [
   Factor { name: "shift", spread: 1.0 },
 ]
 
-const names: List<Text> = ["a", "b", "c"]
-
 type FactorCount = Int where 1 <= it <= 4
 
-type Shop { controller: Controller, model: Model, rng: random.Rng, run_count: Int = 0 }
+type Shop {
+  controller: Controller,
+  model: Model,
+  rng: random.Rng,
+  labels_per_factor: Int,
+  run_count: Int = 0,
+}
 
-fn Shop.new(factor_count: FactorCount, seed: u32) -> Shop {
+fn Shop.new(factor_count: FactorCount, seed: u32, labels_per_factor: Int = 3) -> Shop {
   factors = all_factors[..factor_count]
   process = Process {
     factors,
@@ -28,16 +32,23 @@ fn Shop.new(factor_count: FactorCount, seed: u32) -> Shop {
     increments: Increments { lowest: -5.1, highest: 5, step: 0.3 },
   }
 
-  Shop { controller: Controller(process), model: Model(factors), rng: random.new(seed) }
+  Shop {
+    controller: Controller(process),
+    model: Model(factors),
+    rng: random.new(seed),
+    labels_per_factor,
+  }
 }
 
+fn Shop.pick_name(edit self) -> Text { "{@rng.below(@labels_per_factor)}" }
+
 fn Shop.pick_labels(edit self) -> List<Text> {
-  List.filled_by(@controller.process().factors.size, _ => names[@rng.below(names.size)])
+  List.filled_by(@controller.process().factors.size, _ => @pick_name())
 }
 
 fn Shop.pick_label(edit self) -> Label {
   factor = @rng.below(@controller.process().factors.size)
-  Label { factor: all_factors[factor].name, name: names[@rng.below(names.size)] }
+  Label { factor: all_factors[factor].name, name: @pick_name() }
 }
 
 fn factor_of(label: Label) -> Int {
@@ -136,6 +147,36 @@ test "each bias and its uncertainty agree with the model's" (factor_count: Facto
   }
 
   for label in shop.controller.labels() { shop.check_bias(label) }
+}
+
+// Most combinations of many labels are undetermined for a long while. One that differs from a past
+// run in a single label could go either way.
+fn Shop.pick_labels_near_a_run(edit self) -> List<Text> {
+  name = "{@rng.below(@run_count)}"
+  var labels = copy (@controller.run(name) else panic("no such run")).labels
+  labels[@rng.below(labels.size)] = @pick_name()
+  labels
+}
+
+// This goes on from when few runs are connected until most are, so both answers are common.
+test "a shop with many labels agrees with the model" {
+  set_time_limit(120s)
+  (factor_count, labels_per_factor) = each((2, 40), (3, 25), (4, 16))
+  var shop = Shop(factor_count, each(1, 2, 3), labels_per_factor), pilots = 0
+  for round in 0..200 {
+    for _ in 0..4 { shop.step() }
+    labels = shop.pick_labels_near_a_run()
+    needs_pilot = shop.controller.recommend(labels, 31.0) is :needs_pilot(_)
+    expect needs_pilot == not shop.model.determines(labels)
+    pilots += Int(needs_pilot)
+    if round % 25 == 24 {
+      shop.check_advice(labels)
+      label = shop.pick_label()
+      shop.check_bias(label)
+    }
+  }
+
+  expect shop.run_count > 200 and 40 <= pilots <= 160
 }
 
 test "prompt and shuffled reports give the same bits" (factor_count: FactorCount, seed: u32) {
