@@ -18,6 +18,14 @@ pub type Estimator {
   // can wait here, and a run that isn't measured needs no pass over the columns.
   drifts: List<F64> = [],
 }
+  claim @columns.size == @means.size and @drifts.size == @means.size
+  claim is_triangle(@columns)
+
+spec fn is_triangle(columns: [Column]) -> Bool {
+  every slot, column in columns { column.above.size == slot }
+}
+
+pub spec fn Estimator.has(self, slot: Int) -> Bool { 0 <= slot < @means.size }
 
 pub fn Estimator.new() -> Estimator { Estimator {} }
 
@@ -32,17 +40,29 @@ pub fn Estimator.add(edit self, variance: F64) -> Int {
 
 // Estimates the sum of the biases in some slots.
 pub fn Estimator.estimate(self, slots: [Int]) -> Estimate {
+  proved require every slot in slots { @has(slot) }
+
   Estimate { mean: slots.sum(slot => @means[slot]), variance: @variance_of(slots) }
 }
 
 pub fn Estimator.estimate_one(self, slot: Int) -> Estimate {
+  proved require @has(slot)
+
   Estimate { mean: @means[slot], variance: @variance_of([slot]) }
 }
 
-pub fn Estimator.drift(edit self, slot: Int, variance: F64) { @drifts[slot] += variance }
+pub fn Estimator.drift(edit self, slot: Int, variance: F64) {
+  proved require @has(slot)
+
+  @drifts[slot] += variance
+}
 
 // Learns from a measurement of the sum of the biases in some slots, by Bierman's update.
 pub fn Estimator.measure(edit self, slots: [Int], sum: F64, noise_variance: F64) {
+  proved require every slot in slots { @has(slot) }
+
+  claim @means.size == old @means.size
+
   for slot in slots {
     if @drifts[slot] == 0.0 { continue }
     var direction = List.filled(slot + 1, 0.0)
@@ -70,6 +90,8 @@ pub fn Estimator.measure(edit self, slots: [Int], sum: F64, noise_variance: F64)
 // Replaces a bias with one that's unrelated to it, as if that had just been added. The other biases
 // keep their means, their variances and their covariances with each other.
 pub fn Estimator.restart(edit self, slot: Int, variance: F64) {
+  proved require @has(slot)
+
   claim @means.size == old @means.size and @means[slot] == 0.0
   claim every other, mean in old @means { other == slot or identical(@means[other], mean) }
 
@@ -83,6 +105,8 @@ pub fn Estimator.restart(edit self, slot: Int, variance: F64) {
 }
 
 fn Estimator.variance_of(self, slots: [Int]) -> F64 {
+  proved require every slot in slots { @has(slot) }
+
   var variance = slots.sum(slot => @drifts[slot])
   for column in @columns {
     weight = column.weight_of(slots)
@@ -94,6 +118,8 @@ fn Estimator.variance_of(self, slots: [Int]) -> F64 {
 
 // Adds up this column of U over the rows in slots.
 fn Column.weight_of(self, slots: [Int]) -> F64 {
+  proved require every slot in slots { slot >= 0 }
+
   diagonal = @above.size
   slots.sum(slot => if slot < diagonal {
     @above[slot]
@@ -107,6 +133,10 @@ fn Column.weight_of(self, slots: [Int]) -> F64 {
 // Adds variance * direction * direction' to the covariance, by Gentleman's rotations. The direction
 // may leave out the zeros at its end.
 fn add_variance(edit columns: [Column], take direction: List<F64>, variance: F64) {
+  proved require is_triangle(columns) and direction.size <= columns.size
+
+  claim is_triangle(columns)
+
   var rest = direction, rest_variance = variance
   for slot in reverse 0..rest.size {
     weight = rest[slot]

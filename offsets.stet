@@ -3,11 +3,13 @@
 
 pub module
 
+must only panic explicitly
+
 import json { Json }
 import ./estimator { Estimate }
 import ./history { History }
 import ./increments { in_units }
-import ./knowledge
+import ./knowledge { was_run }
 import ./process { is_usable }
 
 pub type Process = process.Process
@@ -97,7 +99,7 @@ pub fn Controller.process(self) -> read Process { @history.process }
 pub fn Controller.events(self) -> [Event] { @history.events }
 
 pub fn Controller.run(self, name: Str) -> read Run? {
-  :run(run) = @history.events[try @positions.get(name)] else panic("a position is always a run's")
+  :run(run) = @history.events[try @positions.get(name)] else never
   run
 }
 
@@ -139,6 +141,7 @@ pub fn Controller.recommend(self, labels: [Text], target: F64) -> Advice fails P
   description = @process()
   bias = @history.knowledge.next_bias(description, labels)
   ideal_setting = (target - description.baseline - bias.mean) / description.gain
+  if ideal_setting.is_nan() { panic("the limits on a process keep its estimates finite") }
   setting = description.increments.round(ideal_setting)
   recommendation = Recommendation {
     setting,
@@ -219,7 +222,11 @@ pub fn Controller.reset(edit self, label: Label) fails Problem {
 }
 
 // Every label that a run has had, in the order that they first appeared.
-pub fn Controller.labels(self) -> read Set<Label> { @history.knowledge.labels }
+pub fn Controller.labels(self) -> read Set<Label> {
+  claim every label: Label { result.has(label) == was_run(@process(), @events(), label) }
+
+  @history.knowledge.labels
+}
 
 // The part of the error that's attributed to a label, or none if no run has had it.
 pub fn Controller.bias(self, label: Label) -> Bias? { @history.knowledge.bias(label).map(as_bias) }
@@ -263,7 +270,9 @@ fn Controller.add_run(edit self, take run: Run) fails Problem {
 }
 
 fn Controller.set_result(edit self, name: Str, measured: F64?) {
-  run = @run(name) else panic("the caller found the run")
+  proved require @positions.has(name)
+
+  run = @run(name) else never
   @history.revise(@positions[name], :run(Run { ..run, measured }))
 }
 
