@@ -4,7 +4,7 @@
 // Snapshots let that start near the run. They thin out with age, so that n events need about
 // log2(n) of them, and a result that's k events late replays fewer than 3k.
 
-import ./knowledge { Event, Knowledge, was_run }
+import ./knowledge { Event, Knowledge, still_fits, was_run }
 import ./process { Process }
 
 // What was known just before the event at this position.
@@ -111,7 +111,10 @@ fn advance(take before: Knowledge, process: Process, events: [Event], at: Size) 
 
   claim follows_from(result, process, events[..at + 1])
 
-  before.after(process, events[at])
+  spec earlier = before
+  after = before.after(process, events[at])
+  proof still_fits(earlier, after, process, events[..at + 1])
+  after
 }
 
 // The rounder a position is in binary, the longer its snapshot lasts. This only affects speed.

@@ -1,9 +1,13 @@
 // What's known about the biases at one point in the history, and how each event changes that.
 
+part proofs/knowledge
+
 import ./blind_spots { BlindSpots }
 import ./estimator { Estimate, Estimator }
 import ./increments { Setting }
+import ./inference { determine_sum, label_at, run_slots, run_sum, slot_in }
 import ./process { Process }
+import ./sums { Mix, Sum, mixed, sum_of }
 
 // One value of a factor, such as the machine "M1".
 pub data Label { factor: Text, name: Text }
@@ -24,7 +28,13 @@ pub type Knowledge {
   claim @estimator.means.size == 1 + @labels.size
 
 pub fn Knowledge.new(process: Process) -> Knowledge {
-  claim result.labels.is_empty()
+  claim result.fits(process, [])
+
+  prove every order: Set<Label> {
+    every sum: Sum { determine_sum(process, order, [], sum) == sum.is_within(0) }
+  } by {
+    inference.by_last_event(process, order, [], sum)
+  }
 
   var estimator = Estimator(), blind_spots = BlindSpots()
   blind_spots.add(estimator.add(process.baseline_spread.powi(2)))
@@ -34,10 +44,7 @@ pub fn Knowledge.new(process: Process) -> Knowledge {
 pub fn Knowledge.after(take self, process: Process, event: Event) -> Knowledge {
   proved require @can_apply(process, event)
 
-  claim every label: Label {
-    result.labels.has(label) == ((old self).labels.has(label) or event.runs(process, label))
-  }
-
+  claim result.comes_from(old self, process, event)
   claim if event is :reset(label) { result.keeps_other_means(old self, label) }
 
   var knowledge = take self
@@ -74,17 +81,25 @@ pub fn Knowledge.next_bias(self, process: Process, labels: [Text]) -> Estimate {
 pub fn Knowledge.determines(self, process: Process, labels: [Text]) -> Bool {
   proved require labels.size == process.factors.size
 
+  claim result == @knows(run_sum(process, @labels, labels))
   claim if result {
     every at, factor in process.factors {
       @labels.has(Label { factor: factor.name, name: labels[at] })
     }
   }
 
+  proof sums.times_of_slots(run_slots(process, @labels, labels))
   var slots: List<Int> = [common_slot]
   for at, factor in process.factors {
+    invariant slots == run_slots(process, @labels, labels)[..1 + at]
+    invariant every slot in slots { @estimator.has(slot) }
+
+    prove run_slots(process, @labels, labels)[1 + at]
+      == slot_in(@labels, Label { factor: factor.name, name: labels[at] })
     slots.push(@slot(Label { factor: factor.name, name: labels[at] }) else return false)
   }
 
+  prove slots == run_slots(process, @labels, labels)
   @blind_spots.is_determined(slots)
 }
 
@@ -92,26 +107,75 @@ pub fn Knowledge.determines(self, process: Process, labels: [Text]) -> Bool {
 fn Knowledge.apply_run(edit self, process: Process, run: Run) {
   proved require run.labels.size == process.factors.size
 
+  claim @comes_from(old self, process, :run(run))
+
+  slots = @use_labels(process, run.labels)
+  measured = run.measured else return
+  error = measured - process.unbiased_result(F64(run.setting))
+  @measure(slots, error, process.noise.powi(2))
+}
+
+// Adds the labels that are new, lets each drift, and returns the slots of the run's biases.
+fn Knowledge.use_labels(edit self, process: Process, names: [Text]) -> List<Int> {
+  proved require names.size == process.factors.size
+
+  claim result == run_slots(process, @labels, names)
+    and every slot in result { @estimator.has(slot) }
+  claim extends(@labels, old @labels)
   claim every label: Label {
-    @labels.has(label) == (old @labels.has(label) or is_among(process, run.labels, label))
+    @labels.has(label) == (old @labels.has(label) or is_among(process, names, label))
   }
+
+  claim every sum: Sum { @knows(sum) == (old self).knows(sum) }
 
   var slots: List<Int> = [common_slot]
   for at, factor in process.factors {
-    slot = @slot_or_add(Label { factor: factor.name, name: run.labels[at] }, factor.spread)
+    invariant slots.size == 1 + at
+      and slots[0] == 0
+      and every slot in slots { @estimator.has(slot) }
+    invariant every i in 0..at {
+      @labels.has(label_at(process, names, i))
+        and slots[1 + i] == slot_in(@labels, label_at(process, names, i))
+    }
+
+    invariant extends(@labels, old @labels)
+    invariant every label: Label {
+      if @labels.has(label) { old @labels.has(label) or is_among(process, names, label) }
+    }
+
+    invariant every sum: Sum { @knows(sum) == (old self).knows(sum) }
+
+    slot = @slot_or_add(Label { factor: factor.name, name: names[at] }, factor.spread)
     @estimator.drift(slot, factor.drift.powi(2))
     slots.push(slot)
   }
 
-  measured = run.measured else return
-  error = measured - process.unbiased_result(F64(run.setting))
-  @estimator.measure(slots, error, process.noise.powi(2))
+  prove every i in 1..slots.size {
+    slots[i] == slot_in(@labels, label_at(process, names, i - 1))
+  }
+
+  prove every i in 1..slots.size { slots[i] == run_slots(process, @labels, names)[1 + (i - 1)] }
+  slots
+}
+
+fn Knowledge.measure(edit self, slots: [Int], error: F64, noise_variance: F64) {
+  proved require every slot in slots { @estimator.has(slot) }
+
+  claim identical(@labels, old @labels)
+  claim every sum: Sum { @knows(sum) == (old self).knows_given(sum_of(slots), sum) }
+
+  @estimator.measure(slots, error, noise_variance)
   @blind_spots.measure(slots)
+  prove every sum: Sum { @knows(sum) == (old self).knows_given(sum_of(slots), sum) } by {
+    sums.times_of_slots(slots)
+    known_given(old self, sum_of(slots), sum)
+  }
 }
 
 fn Knowledge.apply_reset(edit self, process: Process, label: Label) {
   proved require @can_apply(process, :reset(label))
 
+  claim @comes_from(old self, process, :reset(label))
   claim @keeps_other_means(old self, label)
 
   slot = @slot(label) else never
@@ -123,6 +187,15 @@ fn Knowledge.apply_reset(edit self, process: Process, label: Label) {
 fn Knowledge.slot(self, label: Label) -> Int? { 1 + (try @labels.position(label)) }
 
 fn Knowledge.slot_or_add(edit self, take label: Label, spread: F64) -> Int {
+  claim @labels.has(old label)
+    and result == slot_in(@labels, old label)
+    and extends(@labels, old @labels)
+  claim every other: Label {
+    if @labels.has(other) { other == old label or old @labels.has(other) }
+  }
+
+  claim every sum: Sum { @knows(sum) == (old self).knows(sum) }
+
   if @slot(label) is some(slot) { return slot }
   @labels.add(label)
   slot = @estimator.add(spread.powi(2))
@@ -153,9 +226,81 @@ pub spec fn Knowledge.can_apply(self, process: Process, event: Event) -> Bool {
   }
 }
 
-// Whether this is true to the events.
+// Whether a sum counts only biases that have slots, and no blind spot changes it.
+pub spec fn Knowledge.knows(self, sum: Sum) -> Bool {
+  sum.is_within(1 + @labels.size) and @blind_spots.spare(sum)
+}
+
+spec fn Knowledge.knows_given(self, measured: Sum, sum: Sum) -> Bool {
+  any mix: Mix { mix.first != 0 and @knows(mixed(mix, sum, measured)) }
+}
+
+// Whether each of the earlier labels is still in its slot.
+spec fn extends(labels: Set<Label>, earlier: Set<Label>) -> Bool {
+  every label: Label {
+    if earlier.has(label) {
+      labels.has(label) and slot_in(labels, label) == slot_in(earlier, label)
+    }
+  }
+}
+
+// What one event does to the labels, and to the sums that are known.
+pub spec fn Knowledge.comes_from(self, before: Knowledge, process: Process, event: Event) -> Bool {
+  extends(@labels, before.labels)
+    and (every label: Label {
+      @labels.has(label) == (before.labels.has(label) or event.runs(process, label))
+    })
+    and every sum: Sum {
+      @knows(sum) == match event {
+        :reset(label) => sum.times(slot_in(@labels, label)) == 0 and before.knows(sum)
+        :run(run) => if run.measured is none {
+          before.knows(sum)
+        } else {
+          before.knows_given(run_sum(process, @labels, run.labels), sum)
+        }
+      }
+    }
+}
+
+// This has just the labels that were run, and knows just the sums that the events determine.
 pub spec fn Knowledge.fits(self, process: Process, events: [Event]) -> Bool {
-  every label: Label { @labels.has(label) == was_run(process, events, label) }
+  (every label: Label { @labels.has(label) == was_run(process, events, label) })
+    and every order: Set<Label> {
+      if extends(order, @labels) {
+        every sum: Sum { @knows(sum) == determine_sum(process, order, events, sum) }
+      }
+    }
+}
+
+pub proof fn still_fits(before: Knowledge, after: Knowledge, process: Process, events: [Event]) {
+  require events.size > 0, before.fits(process, events[..events.size - 1])
+  require before.can_apply(process, events[events.size - 1])
+  require after.comes_from(before, process, events[events.size - 1])
+
+  claim after.fits(process, events)
+
+  prove every order: Set<Label> {
+    if extends(order, after.labels) {
+      every sum: Sum {
+        after.knows(sum) == determine_sum(process, order, events, sum)
+      }
+    }
+  } by {
+    prove extends(order, before.labels)
+    if events[events.size - 1] is :run(run) {
+      prove every at in 0..process.factors.size {
+        is_among(process, run.labels, label_at(process, run.labels, at))
+      }
+
+      same_slots(process, order, after.labels, run.labels)
+    }
+
+    prove every sum: Sum {
+      after.knows(sum) == determine_sum(process, order, events, sum)
+    } by {
+      inference.by_last_event(process, order, events, sum)
+    }
+  }
 }
 
 pub spec fn Knowledge.keeps_other_means(self, before: Knowledge, label: Label) -> Bool {

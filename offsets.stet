@@ -9,6 +9,7 @@ import json { Json }
 import ./estimator { Estimate }
 import ./history { History }
 import ./increments { in_units }
+import ./inference { determine }
 import ./knowledge { was_run }
 import ./process { is_usable }
 
@@ -124,8 +125,9 @@ pub fn Controller.recommend(self, labels: [Text], target: F64) -> Advice fails P
     }
   }
 
+  // A pilot is asked for exactly when the measured runs don't determine the combination.
   claim if succeeds {
-    (result is :needs_pilot(_)) == not @history.knowledge.determines(@process(), labels)
+    (result is :needs_pilot(_)) == not determine(@process(), @labels(), @events(), labels)
   }
 
   // A label that has never been run is never sent straight to production.

@@ -30,7 +30,29 @@ pub spec fn Sum.value(self, bias: fn(Int) -> Int) -> Int {
 
 // How many times the sum counts the bias in a slot.
 pub spec fn Sum.times(self, slot: Int) -> Int {
+  opaque
+
   @value(each => if each == slot { 1 } else { 0 })
+}
+
+// Whether the sum counts only the first few slots.
+pub spec fn Sum.is_within(self, count: Int) -> Bool {
+  every slot: Int { 0 <= slot < count or @times(slot) == 0 }
+}
+
+pub proof fn times_of_slots(slots: [Int]) {
+  claim every slot: Int { (sum_of(slots).times(slot) == 0) == not slots.has(slot) } by {
+    value_of_slots(slots, each => if each == slot { 1 } else { 0 })
+  }
+}
+
+pub proof fn times_of_mix(mix: Mix, first: Sum, second: Sum) {
+  claim every slot: Int {
+    mixed(mix, first, second).times(slot)
+      == mix.first * first.times(slot) + mix.second * second.times(slot)
+  } by {
+    value_of_mix(mix, first, second, each => if each == slot { 1 } else { 0 })
+  }
 }
 
 pub proof fn value_of_slots(slots: [Int], bias: fn(Int) -> Int) {
