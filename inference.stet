@@ -126,3 +126,16 @@ proof fn shown_by(process: Process, order: Set<Label>, events: [Event], sum: Sum
 
   claim determine_sum(process, order, events, sum)
 }
+
+// A run's sum doesn't count a label that the run doesn't have.
+pub proof fn has_no_other_slot(process: Process, order: Set<Label>, names: [Text], label: Label) {
+  require names.size == process.factors.size, not knowledge.is_among(process, names, label)
+  require order.has(label) or every at in 0..names.size { order.has(label_at(process, names, at)) }
+
+  claim run_sum(process, order, names).times(slot_in(order, label)) == 0
+
+  slots = run_slots(process, order, names)
+  sums.times_of_slots(slots)
+  prove every at in 0..names.size { label_at(process, names, at) != label }
+  prove every i in 1..slots.size { slots[1 + (i - 1)] != slot_in(order, label) }
+}

@@ -1,6 +1,15 @@
 // Laws about several calls. This file is only here for its proofs, and users can't import it.
 
+part pilots, proofs/pilots
+
+import ./history
+import ./inference {
+  by_last_event, determine, determine_sum, label_at, run_slots, run_sum, slot_in,
+}
+import ./knowledge { Event, Label, is_among }
 import ./offsets { Controller }
+import ./process { Process }
+import ./sums { Mix, Sum, mixed }
 
 // Nothing but the process and the events in run order affects the advice.
 pub proof fn same_events_give_the_same_advice(

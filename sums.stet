@@ -94,3 +94,34 @@ pub proof fn value_is_linear(
     value_is_linear(Sum { terms: sum.terms[..sum.terms.size - 1] }, whole, a, first, b, second)
   }
 }
+
+// A sum that counts no slot is zero.
+pub proof fn value_of_nothing(sum: Sum, bias: fn(Int) -> Int, count: Size) {
+  require sum.is_within(0),
+    every term in sum.terms { 0 <= term.slot < count or bias(term.slot) == 0 }
+
+  claim sum.value(bias) == 0
+
+  value_of_first_slots(sum, bias, count)
+  value_is_linear(sum, bias, 1, slot => if 0 <= slot < count { bias(slot) } else { 0 }, 0, bias)
+}
+
+proof fn value_of_first_slots(sum: Sum, bias: fn(Int) -> Int, count: Size) {
+  require sum.is_within(0)
+  decreases count
+
+  claim sum.value(slot => if 0 <= slot < count { bias(slot) } else { 0 }) == 0
+
+  if count == 0 { return }
+  last = count - 1
+  value_of_first_slots(sum, bias, last)
+  prove sum.times(last) == 0
+  value_is_linear(
+    sum,
+    slot => if 0 <= slot < count { bias(slot) } else { 0 },
+    1,
+    slot => if 0 <= slot < last { bias(slot) } else { 0 },
+    bias(last),
+    slot => if slot == last { 1 } else { 0 },
+  )
+}
