@@ -27,6 +27,10 @@ spec fn is_triangle(columns: [Column]) -> Bool {
 
 pub spec fn Estimator.has(self, slot: Int) -> Bool { 0 <= slot < @means.size }
 
+pub spec fn Estimator.mean_of(self, slots: [Int]) -> F64 {
+  slots.sum(slot => @means.get(slot) else 0.0)
+}
+
 pub fn Estimator.new() -> Estimator { Estimator {} }
 
 // Adds a bias that's expected to be zero, and returns its slot.
@@ -41,6 +45,8 @@ pub fn Estimator.add(edit self, variance: F64) -> Int {
 // Estimates the sum of the biases in some slots.
 pub fn Estimator.estimate(self, slots: [Int]) -> Estimate {
   proved require every slot in slots { @has(slot) }
+
+  claim identical(result.mean, @mean_of(slots))
 
   Estimate { mean: slots.sum(slot => @means[slot]), variance: @variance_of(slots) }
 }

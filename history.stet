@@ -63,6 +63,7 @@ pub fn History.add(edit self, take event: Event) {
   proved require may_follow(@process, @events, event)
 
   claim identical(@events, old @events + [old event]) and identical(@process, old @process)
+  claim if old event is :reset(label) { @knowledge.keeps_other_means(old @knowledge, label) }
 
   @snapshots.push(Snapshot { position: @events.size, knowledge: copy @knowledge })
   @events.push(event)

@@ -64,8 +64,12 @@ pub fn Knowledge.bias(self, label: Label) -> Estimate? { @estimator.estimate_one
 pub fn Knowledge.next_bias(self, process: Process, labels: [Text]) -> Estimate {
   proved require labels.size == process.factors.size
 
+  claim identical(result.mean, @next_mean(process, labels))
+
   var slots: List<Int> = [common_slot], added_variance = 0.0
   for at, factor in process.factors {
+    invariant slots == known_slots(process, @labels, labels, at)
+
     added_variance += factor.drift.powi(2)
     match @slot(Label { factor: factor.name, name: labels[at] }) {
       some(slot) => slots.push(slot)
@@ -304,7 +308,54 @@ pub proof fn still_fits(before: Knowledge, after: Knowledge, process: Process, e
 }
 
 pub spec fn Knowledge.keeps_other_means(self, before: Knowledge, label: Label) -> Bool {
-  identical(@labels, before.labels) and every at, other in @labels.keys() {
-    other == label or identical(@estimator.means.get(1 + at), before.estimator.means.get(1 + at))
+  identical(@labels, before.labels) and every slot: Int {
+    slot == slot_in(@labels, label)
+      or identical(@estimator.means.get(slot), before.estimator.means.get(slot))
   }
+}
+
+// The bias that's expected of a run with these labels.
+pub spec fn Knowledge.next_mean(self, process: Process, names: [Text]) -> F64 {
+  @estimator.mean_of(known_slots(process, @labels, names, process.factors.size))
+}
+
+// The common slot, and those of a run's first few labels, apart from any that are new.
+spec fn known_slots(process: Process, labels: Set<Label>, names: [Text], count: Int) -> [Int] {
+  claim every slot in result { 0 <= slot <= labels.size }
+
+  if count <= 0 { return [common_slot] }
+  label = label_at(process, names, count - 1)
+  earlier = known_slots(process, labels, names, count - 1)
+  if labels.has(label) { earlier + [slot_in(labels, label)] } else { earlier }
+}
+
+pub proof fn keeps_next_mean(
+  before: Knowledge,
+  after: Knowledge,
+  process: Process,
+  label: Label,
+  names: [Text],
+) {
+  require after.keeps_other_means(before, label)
+  require names.size == process.factors.size, not is_among(process, names, label)
+
+  claim identical(after.next_mean(process, names), before.next_mean(process, names))
+
+  prove every at in 0..names.size { label_at(process, names, at) != label }
+  prove every count in 0..=names.size {
+    every slot in known_slots(process, before.labels, names, count) {
+      slot != slot_in(before.labels, label)
+    }
+  }
+
+  slots = known_slots(process, before.labels, names, names.size)
+  prove every slot in slots {
+    identical(after.estimator.means.get(slot), before.estimator.means.get(slot))
+  }
+
+  prove every count in 0..=slots.size {
+    identical(after.estimator.mean_of(slots[..count]), before.estimator.mean_of(slots[..count]))
+  }
+
+  prove slots[..slots.size] == slots
 }

@@ -10,7 +10,7 @@ import ./estimator { Estimate }
 import ./history { History }
 import ./increments { in_units }
 import ./inference { determine }
-import ./knowledge { was_run }
+import ./knowledge { is_among, was_run }
 import ./process { is_usable }
 
 pub type Process = process.Process
@@ -125,6 +125,13 @@ pub fn Controller.recommend(self, labels: [Text], target: F64) -> Advice fails P
     }
   }
 
+  claim if succeeds {
+    mean = @history.knowledge.next_mean(@process(), labels)
+    guess = result.best_guess()
+    identical(guess.ideal_setting, (target - @process().baseline - mean) / @process().gain)
+      and identical(guess.expected_result, @process().unbiased_result(F64(guess.setting)) + mean)
+  }
+
   // A pilot is asked for exactly when the measured runs don't determine the combination.
   claim if succeeds {
     (result is :needs_pilot(_)) == not determine(@process(), @labels(), @events(), labels)
@@ -218,9 +225,59 @@ pub fn Controller.reset(edit self, label: Label) fails Problem {
     }
   }
 
+  // Nor is the common bias's.
+  claim identical(@common_bias().estimate, (old self).common_bias().estimate)
+
+  // Nor is the advice for a combination without this label, apart from its uncertainties.
+  claim every labels: List<Text> {
+    every target: F64 {
+      if not is_among(@process(), labels, label)
+          and (old self).recommend(labels, target) returns before
+          and @recommend(labels, target) returns after {
+        before.is_same_but_for_uncertainty(after)
+      }
+    }
+  }
+
+  // Every combination that has it needs a pilot.
+  claim every labels: List<Text> {
+    every target: F64 {
+      if succeeds
+          and is_among(@process(), labels, label)
+          and @recommend(labels, target) returns advice {
+        advice is :needs_pilot(_)
+      }
+    }
+  }
+
   // If a misspelled name were accepted, the real machine would keep its old bias unnoticed.
   if not @labels().has(label) { fail :unknown_label(label) }
   @history.add(:reset(label))
+  prove every labels: List<Text> {
+    if labels.size == @process().factors.size and not is_among(@process(), labels, label) {
+      identical(
+        @history.knowledge.next_mean(@process(), labels),
+        (old self).history.knowledge.next_mean(@process(), labels),
+      )
+        and determine(@process(), @labels(), @events(), labels)
+          == determine(@process(), @labels(), (old self).events(), labels)
+    }
+  } by {
+    knowledge.keeps_next_mean(
+      (old self).history.knowledge,
+      @history.knowledge,
+      @process(),
+      label,
+      labels,
+    )
+    inference.has_no_other_slot(@process(), @labels(), labels, label)
+    inference.by_last_event(
+      @process(),
+      @labels(),
+      @events(),
+      inference.run_sum(@process(), @labels(), labels),
+    )
+  }
 }
 
 // Every label that a run has had, in the order that they first appeared.
@@ -300,4 +357,13 @@ spec fn Controller.has_set_result(self, before: Controller, name: Str, measured:
         identical(@events()[at], event)
       }
     }
+}
+
+spec fn Advice.is_same_but_for_uncertainty(self, other: Advice) -> Bool {
+  (a, b) = (@best_guess(), other.best_guess())
+  (self is :ready(_)) == (other is :ready(_))
+    and (self is :needs_pilot(_)) == (other is :needs_pilot(_))
+    and a.setting == b.setting
+    and identical(a.ideal_setting, b.ideal_setting)
+    and identical(a.expected_result, b.expected_result)
 }
