@@ -81,7 +81,8 @@ pub data Bias { estimate: F64, uncertainty: F64 }
 
 // Controls one setting of one process. The positions say where each run is among the events.
 pub type Controller { history: History, positions: Map<Text, Size> }
-  claim @history.process.increments.is_valid()
+  claim @history.process.is_sound()
+  claim every event in @history.events { has_usable_result(event) }
   claim every name, position in @positions {
     position < @history.events.size and @history.events[position] is :run(run) and run.name == name
   }
@@ -90,6 +91,11 @@ pub type Controller { history: History, positions: Map<Text, Size> }
   }
 
 pub fn Controller.new(take description: Process) -> Controller fails Problem {
+  claim succeeds == (old description).is_sound()
+  claim if succeeds {
+    identical(result.process(), old description) and result.events().is_empty()
+  }
+
   if description.flaw() is some(flaw) { fail :invalid_process(flaw) }
   Controller { history: History(description), positions: Map() }
 }
@@ -303,14 +309,38 @@ Saved is Json { is_saved = true }
 
 // Writes the process and its whole history, including the runs that still await results.
 pub fn Controller.to_json(self) -> Text {
+  claim json.spells(result, Saved { process: @history.process, events: @history.events })
+
   json.encode(Saved { process: @process(), events: @events() })
 }
 
 // Reads what to_json wrote, and applies its events again, with the checks that they first had.
 pub fn Controller.from_json(text: [u8]) -> Controller fails Problem {
+  claim every written: Saved {
+    if json.spells(text, written) {
+      succeeds == can_restore(written.process, written.events)
+        and if succeeds {
+          identical(result.process(), written.process)
+            and identical(result.events(), written.events)
+        }
+    }
+  }
+
   saved = json.decode_saved<Saved>(text) catch e { fail :unreadable("{e}") }
-  var controller = Controller(saved.process)
-  for event in take saved.events {
+  restore(saved.process, saved.events)
+}
+
+fn restore(take description: Process, take events: List<Event>) -> Controller fails Problem {
+  claim succeeds == can_restore(old description, old events)
+  claim if succeeds {
+    identical(result.process(), old description) and identical(result.events(), old events)
+  }
+
+  var controller = Controller(description)
+  for at, event in take events {
+    invariant identical(controller.process(), old description)
+    invariant identical(controller.events(), (old events)[..at])
+
     match take event {
       :run(run) => controller.add_run(run)
       :reset(label) => controller.reset(label)
@@ -321,6 +351,12 @@ pub fn Controller.from_json(text: [u8]) -> Controller fails Problem {
 }
 
 fn Controller.add_run(edit self, take run: Run) fails Problem {
+  claim succeeds
+    == ((old run).labels.size == @process().factors.size
+      and not old @positions.has((old run).name)
+      and has_usable_result(:run(old run)))
+  claim if succeeds { @has_added(old self, :run(old run)) } else { identical(self, old self) }
+
   @check_labels(run.labels)
   if @positions.has(run.name) { fail :duplicate_run(run.name) }
   if run.measured is some(measured) and not is_usable(measured) { fail :unusable_number(measured) }
@@ -329,7 +365,7 @@ fn Controller.add_run(edit self, take run: Run) fails Problem {
 }
 
 fn Controller.set_result(edit self, name: Str, measured: F64?) {
-  proved require @positions.has(name)
+  proved require @positions.has(name) and if measured is some(value) { is_usable(value) }
 
   run = @run(name) else never
   @history.revise(@positions[name], :run(Run { ..run, measured }))
@@ -366,4 +402,19 @@ spec fn Advice.is_same_but_for_uncertainty(self, other: Advice) -> Bool {
     and a.setting == b.setting
     and identical(a.ideal_setting, b.ideal_setting)
     and identical(a.expected_result, b.expected_result)
+}
+
+spec fn has_usable_result(event: Event) -> Bool {
+  if event is :run(run) and run.measured is some(measured) { measured.abs() <= 1e30 }
+}
+
+// Whether some calls could have led to these events.
+spec fn can_restore(description: Process, events: [Event]) -> Bool {
+  description.is_sound()
+    and history.is_possible(description, events)
+    and every at, event in events {
+      has_usable_result(event) and every earlier in 0..at {
+        not (event is :run(a) and events[earlier] is :run(b) and a.name == b.name)
+      }
+    }
 }

@@ -42,7 +42,7 @@ fn is_usable_scale(number: F64) -> Bool { smallest_number <= number <= largest_n
 
 // Says what's wrong with the description, if anything is.
 pub fn Process.flaw(self) -> Text? {
-  claim if result is none { @increments.is_valid() }
+  claim (result is none) == @is_sound()
 
   if not @increments.is_valid() { return "increments must have step > 0 and lowest <= highest" }
   if not is_usable_scale(@gain.abs()) { return "gain must be 1e-30 to 1e30, with either sign" }
@@ -55,7 +55,13 @@ pub fn Process.flaw(self) -> Text? {
   }
 
   var names = Set<Text>()
-  for Factor { name, spread, drift } in @factors {
+  for at, Factor { name, spread, drift } in @factors {
+    invariant every other: Text {
+      names.has(other) == any i in 0..at { @factors[i].name == other }
+    }
+
+    invariant every i in 0..at { @has_sound_factor(i) }
+
     if names.has(name) { return "two factors are named {name}" }
     names.add(name)
     if not (smallest_number <= spread <= widest) {
@@ -75,3 +81,21 @@ pub fn Process.factor(self, name: Str) -> read Factor? {
 }
 
 pub fn Process.unbiased_result(self, setting: F64) -> F64 { @baseline + @gain * setting }
+
+// These definitions are only for claims.
+
+pub spec fn Process.is_sound(self) -> Bool {
+  @increments.is_valid()
+    and 1e-30 <= @gain.abs() <= 1e30
+    and @baseline.abs() <= 1e30
+    and 1e-30 <= @noise <= 1e30
+    and 1e-30 <= @baseline_spread <= @noise * 1e9
+    and every at in 0..@factors.size { @has_sound_factor(at) }
+}
+
+spec fn Process.has_sound_factor(self, at: Int) -> Bool {
+  @factors.get(at) is some(factor)
+    and 1e-30 <= factor.spread <= @noise * 1e9
+    and 0.0 <= factor.drift <= @noise * 1e9
+    and every earlier in 0..at { @factors[earlier].name != factor.name }
+}

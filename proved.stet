@@ -47,3 +47,13 @@ pub fn report_in_both_orders(
   backward.report(a, x)
   (forward, backward)
 }
+
+// Loading never refuses what was saved. It gives the same process and events, and so the same
+// advice.
+pub fn save_and_load(controller: Controller) -> Controller {
+  claim succeeds
+    and identical(result.process(), controller.process())
+    and identical(result.events(), controller.events())
+
+  Controller.from_json(controller.to_json())
+}
