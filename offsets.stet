@@ -106,6 +106,12 @@ pub fn Controller.process(self) -> read Process { @history.process }
 pub fn Controller.events(self) -> [Event] { @history.events }
 
 pub fn Controller.run(self, name: Str) -> read Run? {
+  claim match result {
+    some(found) => found.name == name
+      and any event in @events() { event is :run(run) and identical(run, found) }
+    none => every event in @events() { not (event is :run(run) and run.name == name) }
+  }
+
   :run(run) = @history.events[try @positions.get(name)] else never
   run
 }
@@ -294,7 +300,11 @@ pub fn Controller.labels(self) -> read Set<Label> {
 }
 
 // The part of the error that's attributed to a label, or none if no run has had it.
-pub fn Controller.bias(self, label: Label) -> Bias? { @history.knowledge.bias(label).map(as_bias) }
+pub fn Controller.bias(self, label: Label) -> Bias? {
+  claim (result is not none) == @labels().has(label)
+
+  @history.knowledge.bias(label).map(as_bias)
+}
 
 // The part of the error that all runs share.
 pub fn Controller.common_bias(self) -> Bias { as_bias(@history.knowledge.common_bias()) }

@@ -1,6 +1,6 @@
 // The controller in a closed loop with a simulated plant, whose true biases the tests know.
 
-import offsets { Controller, Factor, Increments, Label, Process }
+import offsets { Controller, Factor, Increments, Label, Process, Setting }
 import random
 
 const plant = Process {
@@ -129,3 +129,51 @@ test "a reset keeps the other uncertainties, however wide the spreads are" (seed
 fn is_kept(after: F64?, before: F64?) -> Bool {
   after is some(a) and before is some(b) and a.is_near(b, b * 1e-6)
 }
+
+// That the estimates never overflow or become NaN isn't proved, and recommend would panic on one.
+test "the wildest results that are accepted leave every number finite" (seed: u32) {
+  var rng = random.new(seed)
+  noise = pick(edit rng, [1e-30, 1.0, 1e30])
+  spreads: List<F64> = [1e-30, noise, noise * 1e9]
+  drifts = spreads + [0.0, 1e-160]
+  numbers: List<F64> = [-1e30, -0.0, 5e-324, 0.1, 1e30]
+  factors = ["machine", "material", "tool"].map(name => Factor {
+    name,
+    spread: pick(edit rng, spreads),
+    drift: pick(edit rng, drifts),
+  })
+
+  var controller = Controller(Process {
+    ..plant,
+    factors,
+    gain: pick(edit rng, [-1e30, 1e-30]),
+    baseline: pick(edit rng, numbers),
+    baseline_spread: pick(edit rng, spreads),
+    noise,
+  })
+
+  for run in 0..60 {
+    labels = factors.map(_ => "{rng.below(3)}")
+    guess = controller.recommend(labels, pick(edit rng, numbers)).best_guess()
+    expect guess.ideal_setting.is_finite() and guess.setting_uncertainty.is_finite()
+    expect guess.expected_result.is_finite() and guess.result_uncertainty.is_finite()
+
+    setting = Setting.units(pick(edit rng, [Int.min_value(), 1, Int.max_value()]))
+    controller.start_run("{run}", labels, setting)
+    controller.report("{run}", pick(edit rng, numbers))
+    at = rng.below(3)
+    if rng.chance(0.2) {
+      controller.reset(Label { factor: factors[at].name, name: labels[at] })
+    }
+  }
+
+  restored = Controller.from_json(controller.to_json())
+  for label in controller.labels() {
+    expect controller.bias(label) is some(bias)
+      and bias.estimate.is_finite()
+      and bias.uncertainty.is_finite()
+      and restored.bias(label) == bias
+  }
+}
+
+fn pick<T: Copy>(edit rng: random.Rng, choices: [T]) -> T { choices[rng.below(choices.size)] }
