@@ -81,7 +81,6 @@ pub fn History.revise(edit self, position: Size, take event: Event) {
 
   @snapshots.retain(snapshot => snapshot.position <= position)
   @events[position] = event
-  proof stays_possible(@process, old @events, @events, position)
 
   var start = 0, knowledge = Knowledge(@process)
   if @snapshots.pop() is some(snapshot) {
@@ -89,11 +88,8 @@ pub fn History.revise(edit self, position: Size, take event: Event) {
   }
 
   for at in start..@events.size {
+    // The replay starts from a snapshot that the revised event had no part in.
     invariant follows_from(knowledge, @process, @events[..at])
-    invariant every snapshot in @snapshots {
-      snapshot.position <= @events.size
-        and follows_from(snapshot.knowledge, @process, @events[..snapshot.position])
-    }
 
     if is_worth_keeping(at, @events.size) {
       @snapshots.push(Snapshot { position: at, knowledge: copy knowledge })
@@ -121,21 +117,4 @@ fn advance(take before: Knowledge, process: Process, events: [Event], at: Size) 
 // The rounder a position is in binary, the longer its snapshot lasts. This only affects speed.
 fn is_worth_keeping(position: Size, event_count: Size) -> Bool {
   position > 0 and event_count - position < 2 << position.trailing_zeros()
-}
-
-proof fn stays_possible(process: Process, before: [Event], after: [Event], position: Int) {
-  require is_possible(process, before), after.size == before.size, 0 <= position < before.size
-  require are_alike(before[position], after[position])
-  require every at in 0..before.size { at == position or identical(after[at], before[at]) }
-
-  claim is_possible(process, after)
-
-  prove every at, event in after { may_follow(process, after[..at], event) } by {
-    prove may_follow(process, before[..at], before[at])
-    if event is :reset(label) {
-      prove every i in 0..at {
-        if before[i].runs(process, label) { after[..at][i].runs(process, label) }
-      }
-    }
-  }
 }

@@ -133,9 +133,4 @@ pub proof fn has_no_other_slot(process: Process, order: Set<Label>, names: [Text
   require order.has(label) or every at in 0..names.size { order.has(label_at(process, names, at)) }
 
   claim run_sum(process, order, names).times(slot_in(order, label)) == 0
-
-  slots = run_slots(process, order, names)
-  sums.times_of_slots(slots)
-  prove every at in 0..names.size { label_at(process, names, at) != label }
-  prove every i in 1..slots.size { slots[1 + (i - 1)] != slot_in(order, label) }
 }

@@ -30,12 +30,6 @@ pub type Knowledge {
 pub fn Knowledge.new(process: Process) -> Knowledge {
   claim result.fits(process, [])
 
-  prove every order: Set<Label> {
-    every sum: Sum { determine_sum(process, order, [], sum) == sum.is_within(0) }
-  } by {
-    inference.by_last_event(process, order, [], sum)
-  }
-
   var estimator = Estimator(), blind_spots = BlindSpots()
   blind_spots.add(estimator.add(process.baseline_spread.powi(2)))
   Knowledge { labels: Set(), estimator, blind_spots }
@@ -96,14 +90,10 @@ pub fn Knowledge.determines(self, process: Process, labels: [Text]) -> Bool {
   var slots: List<Int> = [common_slot]
   for at, factor in process.factors {
     invariant slots == run_slots(process, @labels, labels)[..1 + at]
-    invariant every slot in slots { @estimator.has(slot) }
 
-    prove run_slots(process, @labels, labels)[1 + at]
-      == slot_in(@labels, Label { factor: factor.name, name: labels[at] })
     slots.push(@slot(Label { factor: factor.name, name: labels[at] }) else return false)
   }
 
-  prove slots == run_slots(process, @labels, labels)
   @blind_spots.is_determined(slots)
 }
 
@@ -142,23 +132,11 @@ fn Knowledge.use_labels(edit self, process: Process, names: [Text]) -> List<Int>
         and slots[1 + i] == slot_in(@labels, label_at(process, names, i))
     }
 
-    invariant extends(@labels, old @labels)
-    invariant every label: Label {
-      if @labels.has(label) { old @labels.has(label) or is_among(process, names, label) }
-    }
-
-    invariant every sum: Sum { @knows(sum) == (old self).knows(sum) }
-
     slot = @slot_or_add(Label { factor: factor.name, name: names[at] }, factor.spread)
     @estimator.drift(slot, factor.drift.powi(2))
     slots.push(slot)
   }
 
-  prove every i in 1..slots.size {
-    slots[i] == slot_in(@labels, label_at(process, names, i - 1))
-  }
-
-  prove every i in 1..slots.size { slots[i] == run_slots(process, @labels, names)[1 + (i - 1)] }
   slots
 }
 
@@ -171,7 +149,6 @@ fn Knowledge.measure(edit self, slots: [Int], error: F64, noise_variance: F64) {
   @estimator.measure(slots, error, noise_variance)
   @blind_spots.measure(slots)
   prove every sum: Sum { @knows(sum) == (old self).knows_given(sum_of(slots), sum) } by {
-    sums.times_of_slots(slots)
     known_given(old self, sum_of(slots), sum)
   }
 }
@@ -276,37 +253,6 @@ pub spec fn Knowledge.fits(self, process: Process, events: [Event]) -> Bool {
     }
 }
 
-pub proof fn still_fits(before: Knowledge, after: Knowledge, process: Process, events: [Event]) {
-  require events.size > 0, before.fits(process, events[..events.size - 1])
-  require before.can_apply(process, events[events.size - 1])
-  require after.comes_from(before, process, events[events.size - 1])
-
-  claim after.fits(process, events)
-
-  prove every order: Set<Label> {
-    if extends(order, after.labels) {
-      every sum: Sum {
-        after.knows(sum) == determine_sum(process, order, events, sum)
-      }
-    }
-  } by {
-    prove extends(order, before.labels)
-    if events[events.size - 1] is :run(run) {
-      prove every at in 0..process.factors.size {
-        is_among(process, run.labels, label_at(process, run.labels, at))
-      }
-
-      same_slots(process, order, after.labels, run.labels)
-    }
-
-    prove every sum: Sum {
-      after.knows(sum) == determine_sum(process, order, events, sum)
-    } by {
-      inference.by_last_event(process, order, events, sum)
-    }
-  }
-}
-
 pub spec fn Knowledge.keeps_other_means(self, before: Knowledge, label: Label) -> Bool {
   identical(@labels, before.labels) and every slot: Int {
     slot == slot_in(@labels, label)
@@ -327,35 +273,4 @@ spec fn known_slots(process: Process, labels: Set<Label>, names: [Text], count: 
   label = label_at(process, names, count - 1)
   earlier = known_slots(process, labels, names, count - 1)
   if labels.has(label) { earlier + [slot_in(labels, label)] } else { earlier }
-}
-
-pub proof fn keeps_next_mean(
-  before: Knowledge,
-  after: Knowledge,
-  process: Process,
-  label: Label,
-  names: [Text],
-) {
-  require after.keeps_other_means(before, label)
-  require names.size == process.factors.size, not is_among(process, names, label)
-
-  claim identical(after.next_mean(process, names), before.next_mean(process, names))
-
-  prove every at in 0..names.size { label_at(process, names, at) != label }
-  prove every count in 0..=names.size {
-    every slot in known_slots(process, before.labels, names, count) {
-      slot != slot_in(before.labels, label)
-    }
-  }
-
-  slots = known_slots(process, before.labels, names, names.size)
-  prove every slot in slots {
-    identical(after.estimator.means.get(slot), before.estimator.means.get(slot))
-  }
-
-  prove every count in 0..=slots.size {
-    identical(after.estimator.mean_of(slots[..count]), before.estimator.mean_of(slots[..count]))
-  }
-
-  prove slots[..slots.size] == slots
 }

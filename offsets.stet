@@ -119,6 +119,8 @@ pub fn Controller.run(self, name: Str) -> read Run? {
 // Recommends a setting for the next run. There's one label for each factor, in the same order.
 pub fn Controller.recommend(self, labels: [Text], target: F64) -> Advice fails Problem {
   claim fails == (labels.size != @process().factors.size or not is_usable(target))
+
+  // The setting is the nearest permitted one, and the lower of two that tie.
   claim if succeeds {
     guess = result.best_guess()
     @process().increments.is_nearest(guess.setting, in_units(guess.ideal_setting))
@@ -137,6 +139,7 @@ pub fn Controller.recommend(self, labels: [Text], target: F64) -> Advice fails P
     }
   }
 
+  // The advice allows for the bias that's expected of this combination.
   claim if succeeds {
     mean = @history.knowledge.next_mean(@process(), labels)
     guess = result.best_guess()

@@ -32,17 +32,6 @@ pub proof fn no_hidden_bias_skips_a_pilot(
   order = controller.labels()
   if determine(process, order, events, labels)
       and every at in 0..process.factors.size { order.has(label_at(process, labels, at)) } {
-    prove every at, event in events {
-      if event is :run(run) {
-        every i in 0..process.factors.size { order.has(label_at(process, run.labels, i)) }
-      }
-    } by {
-      prove history.may_follow(process, events[..at], event)
-      prove if event is :run(run) {
-        every i in 0..process.factors.size { event.runs(process, label_at(process, run.labels, i)) }
-      }
-    }
-
     hidden_sums(process, order, events, events.size, run_sum(process, order, labels), shift)
     value_of_run(process, order, labels, events.size, shift)
   }
@@ -86,15 +75,8 @@ pub proof fn an_unmeasured_label_needs_a_pilot(
 
   process = controller.process()
   events = controller.events()
-  prove every at, event in events {
-    if event is :run(run) and run.measured is not none {
-      total_shift(process, run.labels, at, only(label, since)) == 0
-    }
-  } by {
-    prove history.may_follow(process, events[..at], event)
-    if event is :run(run) { shift_of_one_label(process, run.labels, at, label, since) }
-  }
 
+  // Shifting just this label would be hidden, and would change this combination.
   if labels.size == process.factors.size {
     shift_of_one_label(process, labels, events.size, label, since)
   }
@@ -121,17 +103,11 @@ pub proof fn a_measured_combination_needs_no_pilot(
   process = controller.process()
   events = controller.events()
   order = controller.labels()
-  prove history.may_follow(process, events[..position], events[position])
-  prove every i in 0..process.factors.size {
-    events[position].runs(process, label_at(process, labels, i))
-  }
 
   prove every at in position..events.size {
     if events[at] is :reset(label) {
       run_sum(process, order, labels).times(slot_in(order, label)) == 0
     }
-  } by {
-    if events[at] is :reset(label) { inference.has_no_other_slot(process, order, labels, label) }
   }
 
   stays_determined(

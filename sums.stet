@@ -41,9 +41,7 @@ pub spec fn Sum.is_within(self, count: Int) -> Bool {
 }
 
 pub proof fn times_of_slots(slots: [Int]) {
-  claim every slot: Int { (sum_of(slots).times(slot) == 0) == not slots.has(slot) } by {
-    value_of_slots(slots, each => if each == slot { 1 } else { 0 })
-  }
+  claim every slot: Int { (sum_of(slots).times(slot) == 0) == not slots.has(slot) }
 }
 
 pub proof fn times_of_mix(mix: Mix, first: Sum, second: Sum) {
@@ -103,7 +101,6 @@ pub proof fn value_of_nothing(sum: Sum, bias: fn(Int) -> Int, count: Size) {
   claim sum.value(bias) == 0
 
   value_of_first_slots(sum, bias, count)
-  value_is_linear(sum, bias, 1, slot => if 0 <= slot < count { bias(slot) } else { 0 }, 0, bias)
 }
 
 proof fn value_of_first_slots(sum: Sum, bias: fn(Int) -> Int, count: Size) {

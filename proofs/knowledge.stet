@@ -1,4 +1,4 @@
-// Lemmas for the proof that a Knowledge knows just what its events determine.
+// Why a Knowledge knows just what its events determine, and a reset spares other combinations.
 
 part of knowledge
 
@@ -24,8 +24,50 @@ proof fn same_slots(process: Process, order: Set<Label>, labels: Set<Label>, nam
   require every at in 0..process.factors.size { labels.has(label_at(process, names, at)) }
 
   claim run_slots(process, order, names) == run_slots(process, labels, names)
+}
 
-  prove every i in 1..1 + process.factors.size {
-    run_slots(process, order, names)[1 + (i - 1)] == run_slots(process, labels, names)[1 + (i - 1)]
+pub proof fn still_fits(before: Knowledge, after: Knowledge, process: Process, events: [Event]) {
+  require events.size > 0, before.fits(process, events[..events.size - 1])
+  require before.can_apply(process, events[events.size - 1])
+  require after.comes_from(before, process, events[events.size - 1])
+
+  claim after.fits(process, events)
+
+  prove every order: Set<Label> {
+    if extends(order, after.labels) {
+      every sum: Sum {
+        after.knows(sum) == determine_sum(process, order, events, sum)
+      }
+    }
+  } by {
+    if events[events.size - 1] is :run(run) { same_slots(process, order, after.labels, run.labels) }
+
+    prove every sum: Sum {
+      after.knows(sum) == determine_sum(process, order, events, sum)
+    } by {
+      inference.by_last_event(process, order, events, sum)
+    }
+  }
+}
+
+pub proof fn keeps_next_mean(
+  before: Knowledge,
+  after: Knowledge,
+  process: Process,
+  label: Label,
+  names: [Text],
+) {
+  require after.keeps_other_means(before, label)
+  require names.size == process.factors.size, not is_among(process, names, label)
+
+  claim identical(after.next_mean(process, names), before.next_mean(process, names))
+
+  slots = known_slots(process, before.labels, names, names.size)
+  prove every slot in slots {
+    identical(after.estimator.means.get(slot), before.estimator.means.get(slot))
+  }
+
+  prove every count in 0..=slots.size {
+    identical(after.estimator.mean_of(slots[..count]), before.estimator.mean_of(slots[..count]))
   }
 }

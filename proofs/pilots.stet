@@ -30,12 +30,6 @@ proof fn value_of_run(
     slot_shift(order, position, shift, slots[1 + at])
       == shift.at(position, label_at(process, labels, at))
   }
-
-  prove every count in 0..=process.factors.size {
-    slots[..1 + count].sum(slot => slot_shift(order, position, shift, slot))
-      == shift.common
-        + range_list(0, count).sum(at => shift.at(position, label_at(process, labels, at)))
-  }
 }
 
 // A hidden shift changes no sum that the first few events determine.
@@ -66,7 +60,6 @@ proof fn hidden_sums(
   }
 
   last = count - 1
-  prove identical(events[..count][..last], events[..last])
   match events[last] {
     :reset(label) => {
       hidden_sums(process, order, events, last, sum, shift)
@@ -125,19 +118,6 @@ proof fn shift_of_one_label(
 
   claim (total_shift(process, labels, position, only(label, since)) != 0)
     == (position >= since and is_among(process, labels, label))
-
-  prove every count in 0..=labels.size {
-    total =
-      range_list(0, count).sum(at => only(label, since).at(position, label_at(process, labels, at)))
-    total >= 0
-      and (total != 0)
-        == (position >= since and any at in 0..count { label_at(process, labels, at) == label })
-  }
-
-  prove every at, factor in process.factors {
-    (label_at(process, labels, at) == label)
-      == (factor.name == label.factor and labels.get(at) == label.name)
-  }
 }
 
 // Any sum that's the same as a measured run's stays determined, while none of its slots is reset.
@@ -173,7 +153,6 @@ proof fn stays_determined(
     if events.last() is some(:run(run)) {
       unmixed = Mix { first: 1, second: 0 }
       other = run_sum(process, order, run.labels)
-      sums.times_of_mix(unmixed, sum, other)
       stays_determined(process, order, earlier, position, measured, mixed(unmixed, sum, other))
     }
   }
@@ -193,7 +172,6 @@ proof fn nothing_is_determined(process: Process, order: Set<Label>, events: [Eve
   if events.last() is some(:run(run)) {
     unmixed = Mix { first: 1, second: 0 }
     other = run_sum(process, order, run.labels)
-    sums.times_of_mix(unmixed, sum, other)
     nothing_is_determined(process, order, events[..events.size - 1], mixed(unmixed, sum, other))
   }
 }
