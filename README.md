@@ -70,20 +70,32 @@ Spreads, drifts, noise and uncertainties are standard deviations, and the uncert
 A mistaken call fails with a `Problem`, such as an unknown run or the wrong number of labels.
 
 ## What's proved
-These hold for calls that return.
-- Results are applied in run order. After every call, what the controller knows is exactly what applying its runs and resets in order would give. A report changes only its own run, and swapping two runs' reports changes no advice.
-- A reset removes no run or result, and leaves every other label's estimate exactly as it was. That it also keeps their uncertainties, and which combinations are determined, is only tested.
-- A recommended setting is always a permitted one. No other is nearer to the ideal setting, once that's rounded to nine places, provided that it fits in a `Setting`.
-- A combination with a label that isn't in `labels()` is always flagged for a pilot. That `labels()` has only the labels that were run, and flagging the other undetermined combinations, are only tested.
-- A refused `start_run`, `report`, `withdraw` or `reset` changes nothing.
+These hold for calls that return, and rely on the claims of Stet's own libraries. They're stated in offsets.stet, proved.stet and pilots.stet.
+- **Run order.** After every call, what the controller knows is exactly what applying its runs and resets in order would give. A report changes only its own run, and swapping two runs' reports changes no advice.
+- **Pilots.** A pilot is asked for exactly when the combination isn't a linear combination of the measured runs, where a label that's reset has a new bias from then on (inference.stet). That holds for any number of factors, labels and runs. So:
+  - If the biases could be off in a way that no measured run would show, that can't affect a combination that gets no pilot.
+  - A label needs a pilot if it's new, if none of its runs has a result, or if no run that started after its last reset has one.
+  - A combination that has been measured needs no pilot, until one of its own labels is reset or the result is withdrawn.
+- **Resets.** A reset removes no run or result. It leaves the estimates of the common bias and of every other label exactly as they were. A combination without that label keeps its flag, its setting, its ideal setting and its expected result. That the uncertainties are kept is only tested.
+- **Settings.** A recommended setting is always a permitted one. No other is nearer to the ideal setting, and the lower of two that tie wins. Advice that needs no pilot is `:out_of_range` exactly when no permitted setting is within half a step of the ideal one. Both rules go by the ideal setting rounded to nine places. Rounding one that's too large for a `Setting` is only tested.
+- **Saving.** Loading never refuses what `to_json` wrote, and gives back the same process and events, and so the same advice.
+- **Refusals.** A refused `start_run`, `report`, `withdraw` or `reset` changes nothing. The claims also say exactly when those, `recommend` and creating a controller are refused.
+- **Labels.** `labels()` has just the labels that were run, and `bias` has an answer for just those.
+- **Panics.** No index in this package is out of range, and none of its integer arithmetic on settings overflows. It has two panics of its own, which are listed next.
+
+## What's checked at run time
+- The ideal setting isn't NaN, or `recommend` panics. The limits on a process are meant to rule that out, but that's only tested.
+- When the pilot test divides its integers by their greatest common divisor, nothing remains, or the call panics. That divisor comes from the `big` library, which only tests it.
+
+The proofs don't rule out running out of memory, filling a list or a map, or a panic inside a library.
 
 ## What's only tested
-- The estimates, their uncertainties and the flags, against a model that solves for all the runs at once, on random histories with late, withdrawn and missing results and resets. The pilot flag uses exact integer arithmetic, and no threshold.
+Nothing is proved about whether the Kalman filter's numbers are the right ones.
+- The estimates and uncertainties that `recommend`, `bias` and `common_bias` give, against a model that solves for all the runs at once. The histories are random, with late, withdrawn and missing results and resets. Most are small, and nine have over 200 runs and 16 to 40 labels for each factor. The flags are compared with the model's too.
+- That a reset keeps the other uncertainties, to within a millionth of their size, with spreads of up to 1e9 times the noise. They're rounded anew, so their last digits may change.
 - That a simulated plant stays on target, and misses by as much as the uncertainty says.
-- That the most extreme numbers that are accepted still give sound answers.
-- Saving and loading.
-
-That nothing panics isn't proved. Indexes are checked at run time.
+- That the most extreme processes that are accepted still give sound answers, and that the wildest results leave every number finite.
+- That a file is refused if it's cut short or has a misspelled field. There's no checksum, so a changed number that's still valid is accepted.
 
 ## Size and speed
 The whole history is kept, at about 600 bytes a run at the peak of a save and load, and loading applies it all again. A result takes time in proportion to the square of the number of labels, and a late one also repeats the results of later runs. bench/main.stet measured these times for recommending, starting and reporting one run, with three factors:
