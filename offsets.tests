@@ -136,6 +136,26 @@ test "the error is attributed to the labels, and the shares add up to it" {
   expect controller.bias(Label { factor: "machine", name: "M3" }) is none
 }
 
+// The runs are 3.6 over on average, and steel is 1.5 below that. With equal spreads and two labels
+// for each factor, half of the 3.6 is common, and each factor gets a quarter.
+test "a spread of a million doesn't send a pilot astray" {
+  factors = shop.factors.map(factor => Factor { ..factor, spread: 1e6 })
+  var controller = Controller(Process { ..shop, factors, baseline_spread: 1e6 })
+  for round in 0..1000 {
+    scatter = if round < 500 { 0.01 } else { -0.01 }
+    controller.measure(["M1", "steel"], 101.0 + scatter)
+    controller.measure(["M1", "brass"], 104.0 + scatter)
+    controller.measure(["M2", "steel"], 103.2 + scatter)
+    controller.measure(["M2", "brass"], 106.2 + scatter)
+  }
+
+  :needs_pilot(guess) = controller.recommend(["M3", "steel"], 100.0) else panic("no pilot")
+  expect guess.setting == 39.5
+  expect guess.ideal_setting.is_near(39.4, 1e-9)
+  expect controller.common_bias().estimate.is_near(1.8, 1e-9)
+  expect controller.estimate(steel).is_near(-0.6, 1e-9)
+}
+
 test "after a reset, one pilot restores a machine for every alloy" {
   var controller = with_three_corners()
   controller.reset(m1)
