@@ -13,16 +13,18 @@ data Job { usages: List<Usage>, setting: F64, measured: F64? }
 
 pub type Model {
   factors: List<Factor>,
+  baseline_spread: F64,
   jobs: List<Job> = [],
   latest: Map<(Int, Text), Usage> = Map(),
 }
 
 pub const gain = -1.5
 pub const baseline = 30.0
-pub const baseline_spread = 4.0
 pub const noise = 0.5
 
-pub fn Model.new(factors: [Factor]) -> Model { Model { factors } }
+pub fn Model.new(factors: [Factor], baseline_spread: F64) -> Model {
+  Model { factors, baseline_spread }
+}
 
 pub fn Model.start_run(edit self, labels: [Text], setting: Setting) {
   usages = @next_usages(labels)
@@ -50,7 +52,7 @@ fn Model.next_usages(self, labels: [Text]) -> List<Usage> {
 
 // Two sums of biases have in common the common bias, and the labels that they share.
 fn Model.covariance(self, a: Sum, b: Sum) -> F64 {
-  var total = if a.has_common and b.has_common { baseline_spread * baseline_spread } else { 0.0 }
+  var total = if a.has_common and b.has_common { @baseline_spread.powi(2) } else { 0.0 }
   for x in a.usages {
     for y in b.usages {
       if x.factor == y.factor and x.label == y.label and x.resets == y.resets {

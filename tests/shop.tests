@@ -27,14 +27,14 @@ fn Shop.new(factor_count: FactorCount, seed: u32, labels_per_factor: Int = 3) ->
     factors,
     gain: model.gain,
     baseline: model.baseline,
-    baseline_spread: model.baseline_spread,
+    baseline_spread: 4.0,
     noise: model.noise,
     increments: Increments { lowest: -5.1, highest: 5, step: 0.3 },
   }
 
   Shop {
     controller: Controller(process),
-    model: Model(factors),
+    model: Model(factors, process.baseline_spread),
     rng: random.new(seed),
     labels_per_factor,
   }
@@ -147,6 +147,49 @@ test "each bias and its uncertainty agree with the model's" (factor_count: Facto
   }
 
   for label in shop.controller.labels() { shop.check_bias(label) }
+}
+
+// Multiplies the spreads that are chosen. The baseline's comes after the factors'.
+fn widened(process: Process, is_chosen: [Bool], times: F64) -> Process {
+  var wide = copy process
+  for at, edit factor in wide.factors {
+    if is_chosen[at] { factor.spread *= times }
+  }
+
+  if is_chosen[wide.factors.size] { wide.baseline_spread *= times }
+  wide
+}
+
+// Once some spreads dwarf the biases, widening them all alike makes no difference to any estimate.
+// So the model, whose own rounding would spoil it at the widest spreads, can stop at moderate ones.
+test "wide spreads give the model's estimates too" (factor_count: FactorCount, seed: u32) {
+  var shop = Shop(factor_count, seed)
+  is_chosen = List.filled_by(factor_count + 1, _ => shop.rng.chance(0.7))
+  moderate = widened(shop.controller.process(), is_chosen, 1e4)
+  wide = widened(shop.controller.process(), is_chosen, F64(10.0).powi(shop.rng.between(5, 8)))
+  shop.model = Model(moderate.factors, moderate.baseline_spread)
+  shop.controller = Controller(wide)
+
+  for _ in 0..80 {
+    shop.step()
+    expect shop.controller.common_bias().estimate.is_near(shop.model.common_bias().0, 1e-3)
+
+    labels = shop.pick_labels()
+    (mean, variance) = shop.model.next_bias(labels)
+    advice = shop.controller.recommend(labels, model.baseline)
+    guess = advice.best_guess()
+    expect guess.ideal_setting.is_near(-mean / model.gain, 1e-3)
+
+    // A pilot's uncertainty widens with the spreads.
+    expect advice is :needs_pilot(_)
+      or guess.setting_uncertainty.is_near(variance.sqrt() / -model.gain, 1e-3)
+  }
+
+  for label in shop.controller.labels() {
+    expect shop.controller.bias(label) is some(bias)
+      and shop.model.bias(factor_of(label), label.name) is some((mean, _))
+      and bias.estimate.is_near(mean, 1e-3)
+  }
 }
 
 // Most combinations of many labels are undetermined for a long while. One that differs from a past
