@@ -5,11 +5,27 @@
 // diagonal. The textbook update subtracts from the covariance, and rounding can then make a
 // variance negative if the biases start far less certain than a measurement is. In this form a
 // variance is always a sum of squares.
+//
+// U and D need more digits than a float has. Where no measurement can tell some biases apart, D
+// keeps their starting variance, which may be 1e18 times the noise's, and that multiplies a sum of
+// entries of U that all but cancel. Rounding in those entries would move error from one such bias
+// to another with each measurement.
+
+import ./precise { Precise }
 
 pub data Estimate { mean: F64, variance: F64 }
 
 // The part of a column of U that's above the diagonal, and its entry in D.
-type Column { above: List<F64>, variance: F64 }
+type Column { above: List<Precise>, variance: Precise }
+
+// Full precision takes several times as long, so the inner loop only uses it where it's needed.
+type Precision = float | full
+
+// Beside variances of up to this many times the noise's, a float's rounding is harmless.
+const max_ratio_for_floats = 1e6
+
+const zero = Precise(0.0)
+const one = Precise(1.0)
 
 pub type Estimator {
   pub readonly means: List<F64> = [],
@@ -37,7 +53,7 @@ pub fn Estimator.new() -> Estimator { Estimator {} }
 pub fn Estimator.add(edit self, variance: F64) -> Int {
   slot = @means.size
   @means.push(0.0)
-  @columns.push(Column { above: List.filled(slot, 0.0), variance })
+  @columns.push(Column { above: List.filled(slot, zero), variance: Precise(variance) })
   @drifts.push(0.0)
   slot
 }
@@ -69,28 +85,36 @@ pub fn Estimator.measure(edit self, slots: [Int], sum: F64, noise_variance: F64)
 
   claim @means.size == old @means.size
 
+  precision = @precision_for(noise_variance)
   for slot in slots {
     if @drifts[slot] == 0.0 { continue }
-    var direction = List.filled(slot + 1, 0.0)
-    direction[slot] = 1.0
-    add_variance(edit @columns, direction, replace(edit @drifts[slot], 0.0))
+    var direction = List.filled(slot + 1, zero)
+    direction[slot] = one
+    add_variance(edit @columns, direction, Precise(replace(edit @drifts[slot], 0.0)), precision)
   }
 
   // These become each bias's covariance with the measurement, and the measurement's variance.
-  var covariances = List.filled(@means.size, 0.0), total = noise_variance
+  var covariances = List.filled(@means.size, zero), total = Precise(noise_variance)
   for slot, edit column in @columns {
     weight = column.weight_of(slots)
-    if weight == 0.0 { continue }
-    share = column.variance * weight
+    if weight.is_zero() { continue }
+    share = column.variance.times(weight)
     before = total
-    total += share * weight
-    column.variance *= before / total
-    mix(edit column.above, edit covariances[..slot], 1.0, -weight / before, share)
+    total = total.plus(share.times(weight))
+    column.variance = column.variance.times(before.over(total))
+    mix(
+      edit column.above,
+      edit covariances[..slot],
+      one,
+      weight.over(before).negated(),
+      share,
+      precision,
+    )
     covariances[slot] = share
   }
 
   surprise = sum - slots.sum(slot => @means[slot])
-  for slot, edit mean in @means { mean += covariances[slot] / total * surprise }
+  for slot, edit mean in @means { mean += covariances[slot].rounded / total.rounded * surprise }
 }
 
 // Replaces a bias with one that's unrelated to it, as if that had just been added. The other biases
@@ -103,11 +127,22 @@ pub fn Estimator.restart(edit self, slot: Int, variance: F64) {
 
   @means[slot] = 0.0
   @drifts[slot] = 0.0
-  for edit column in @columns[slot + 1..] { column.above[slot] = 0.0 }
+  for edit column in @columns[slot + 1..] { column.above[slot] = zero }
 
   // The bias's own column also held some of the variance of earlier ones, which they have to keep.
-  removed = replace(edit @columns[slot], Column { above: List.filled(slot, 0.0), variance })
-  add_variance(edit @columns, removed.above, removed.variance)
+  removed = replace(edit @columns[slot], Column {
+    above: List.filled(slot, zero),
+    variance: Precise(variance),
+  })
+
+  add_variance(edit @columns, removed.above, removed.variance, :full)
+}
+
+fn Estimator.precision_for(self, noise_variance: F64) -> Precision {
+  limit = max_ratio_for_floats * noise_variance
+  is_wide =
+    @columns.any(column => column.variance.rounded > limit) or @drifts.any(drift => drift > limit)
+  if is_wide { :full } else { :float }
 }
 
 fn Estimator.variance_of(self, slots: [Int]) -> F64 {
@@ -115,30 +150,35 @@ fn Estimator.variance_of(self, slots: [Int]) -> F64 {
 
   var variance = slots.sum(slot => @drifts[slot])
   for column in @columns {
-    weight = column.weight_of(slots)
-    variance += column.variance * weight * weight
+    weight = column.weight_of(slots).rounded
+    variance += column.variance.rounded * weight * weight
   }
 
   variance
 }
 
 // Adds up this column of U over the rows in slots.
-fn Column.weight_of(self, slots: [Int]) -> F64 {
+fn Column.weight_of(self, slots: [Int]) -> Precise {
   proved require every slot in slots { slot >= 0 }
 
   diagonal = @above.size
-  slots.sum(slot => if slot < diagonal {
-    @above[slot]
-  } else if slot == diagonal {
-    1.0
-  } else {
-    0.0
-  })
+  var weight = zero
+  for slot in slots {
+    if slot < diagonal { weight = weight.plus(@above[slot]) }
+    if slot == diagonal { weight = weight.plus(one) }
+  }
+
+  weight
 }
 
 // Adds variance * direction * direction' to the covariance, by Gentleman's rotations. The direction
 // may leave out the zeros at its end.
-fn add_variance(edit columns: [Column], take direction: List<F64>, variance: F64) {
+fn add_variance(
+  edit columns: [Column],
+  take direction: List<Precise>,
+  variance: Precise,
+  precision: Precision,
+) {
   proved require is_triangle(columns) and direction.size <= columns.size
 
   claim is_triangle(columns)
@@ -146,22 +186,38 @@ fn add_variance(edit columns: [Column], take direction: List<F64>, variance: F64
   var rest = direction, rest_variance = variance
   for slot in reverse 0..rest.size {
     weight = rest[slot]
-    if weight == 0.0 { continue }
+    if weight.is_zero() { continue }
     edit column = columns[slot]
-    total = column.variance + rest_variance * weight * weight
-    kept = column.variance / total
-    mix(edit column.above, edit rest[..slot], kept, rest_variance * weight / total, -weight)
+    share = rest_variance.times(weight)
+    total = column.variance.plus(share.times(weight))
+    kept = column.variance.over(total)
+    mix(edit column.above, edit rest[..slot], kept, share.over(total), weight.negated(), precision)
     column.variance = total
-    rest_variance *= kept
+    rest_variance = rest_variance.times(kept)
   }
 }
 
 // The inner loop of both updates, in which a column and a vector each take in some of the other.
-simd fn mix(edit column: [F64], edit vector: [F64], kept: F64, of_vector: F64, of_column: F64) {
+simd fn mix(
+  edit column: [Precise],
+  edit vector: [Precise],
+  kept: Precise,
+  of_vector: Precise,
+  of_column: Precise,
+  precision: Precision,
+) {
   require column.size == vector.size
 
-  for i in 0..column.size {
-    (column[i], vector[i]) =
-      (kept * column[i] + of_vector * vector[i], vector[i] + of_column * column[i])
+  match precision {
+    :float => for i in 0..column.size {
+      (c, v) = (column[i].rounded, vector[i].rounded)
+      column[i] = Precise(kept.rounded * c + of_vector.rounded * v)
+      vector[i] = Precise(v + of_column.rounded * c)
+    }
+    :full => for i in 0..column.size {
+      (c, v) = (column[i], vector[i])
+      column[i] = kept.times(c).plus(of_vector.times(v))
+      vector[i] = v.plus(of_column.times(c))
+    }
   }
 }
