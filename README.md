@@ -73,7 +73,7 @@ A mistaken call fails with a `Problem`, such as an unknown run or the wrong numb
 These hold for calls that return, and rely on the claims of Stet's own libraries. They're stated in offsets.stet, proved.stet and pilots.stet.
 - **Run order.** After every call, what the controller knows is exactly what applying its runs and resets in order would give. A report changes only its own run, and swapping two runs' reports changes no advice.
 - **Pilots.** A pilot is asked for exactly when the combination isn't a linear combination of the measured runs, where a label that's reset has a new bias from then on (inference.stet). That holds for any number of factors, labels and runs. So:
-  - If the biases could be off in a way that no measured run would show, that can't affect a combination that gets no pilot.
+  - If the biases could be off in a way that no measured run would show, that can't affect a combination that gets no pilot. This leaves out drift, which only widens the uncertainty. A drifting machine stays `:ready` however many runs it has had since its last result, so check `result_uncertainty` too.
   - A label needs a pilot if it's new, if none of its runs has a result, or if no run that started after its last reset has one.
   - A combination that has been measured needs no pilot, until one of its own labels is reset or the result is withdrawn.
 - **Resets.** A reset removes no run or result. It leaves the estimates of the common bias and of every other label exactly as they were. A combination without that label keeps its flag, its setting, its ideal setting and its expected result. That the uncertainties are kept is only tested.
@@ -92,6 +92,7 @@ The proofs don't rule out running out of memory, filling a list or a map, or a p
 ## What's only tested
 Nothing is proved about whether the Kalman filter's numbers are the right ones.
 - The estimates and uncertainties that `recommend`, `bias` and `common_bias` give, against a model that solves for all the runs at once. The histories are random, with late, withdrawn and missing results and resets. Most are small, and nine have over 200 runs and 16 to 40 labels for each factor. The flags are compared with the model's too.
+- That the estimates still agree with that model when the spreads are hundreds of millions of times the noise, including the guess for a pilot.
 - That a reset keeps the other uncertainties, to within a millionth of their size, with spreads of up to 1e9 times the noise. They're rounded anew, so their last digits may change.
 - That a simulated plant stays on target, and misses by as much as the uncertainty says.
 - That the most extreme processes that are accepted still give sound answers, and that the wildest results leave every number finite.
