@@ -99,12 +99,15 @@ Nothing is proved about whether the Kalman filter's numbers are the right ones.
 - That a file is refused if it's cut short or has a misspelled field. There's no checksum, so a changed number that's still valid is accepted.
 
 ## Size and speed
-The whole history is kept, at about 600 bytes a run at the peak of a save and load, and loading applies it all again. A result takes time in proportion to the square of the number of labels, and a late one also repeats the results of later runs. bench/main.stet measured these times for recommending, starting and reporting one run, with three factors:
+The whole history is kept, at about 600 bytes a run at the peak of a save and load, and loading applies it all again. A result takes time in proportion to the square of the number of labels, and a late one also repeats the runs since its own, and up to twice as many before it. bench/main.stet measured these times for recommending, starting and reporting one run, with three factors:
 
 | Labels in all | Runs | Prompt results | Up to 50 runs late | Saving and loading |
 |-:|-:|-:|-:|-:|
-| 30 | 1,000,000 | 0.01 ms | 0.04 ms | 5 s |
-| 300 | 20,000 | 0.1 ms | 0.7 ms | 1.4 s |
-| 1,000 | 3,000 | 1.6 ms | 11 ms | 3 s |
+| 30 | 1,000,000 | 0.01 ms | 0.06 ms | 5 s |
+| 300 | 20,000 | 0.14 ms | 1.2 ms | 1.8 s |
+| 1,000 | 3,000 | 1.8 ms | 13 ms | 3.3 s |
 
-With more factors, the exact pilot test is slower until the runs have connected the labels. Six factors of 100 labels each, combined at random, averaged 5 ms and 72 ms over their first 700 runs. With 160 labels each, that benchmark took over three minutes for 1,500 runs.
+A spread or a drift of over about 1,000 times the noise needs more digits, and takes about twice as long. Three things are much slower:
+- **A large backlog.** Starting 20,000 runs with 30 labels, and only then reporting them all, took two minutes. To import old records, report each result right after starting its run, which took 0.1 s.
+- **Ever more labels,** as when each lot of material is one. No label is ever dropped, and memory grows with the square of their number too. With 3,000 labels and 15,000 runs, it peaked at 1 GB, and loading took a minute.
+- **Many factors with many labels.** The exact pilot test is slow until the runs have connected the labels. Six factors of 100 labels each, combined at random, averaged 5 ms over their first 700 runs, or 60 ms with late results. With 160 labels each and late results, 1,500 runs took over three minutes.
