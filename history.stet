@@ -1,4 +1,4 @@
-// The events in run order, and the knowledge that they lead to.
+// The events in run order, and the verdicts and knowledge that they lead to.
 //
 // A result may arrive for any past run, and the events from there on are then applied again.
 // Snapshots let that start near the run. They thin out with age, so that n events need about
@@ -6,6 +6,7 @@
 
 import ./knowledge { Event, Knowledge, still_fits, was_run }
 import ./process { Process }
+import ./verdicts { Verdict, judge }
 
 // What was known just before the event at this position.
 type Snapshot { position: Size, knowledge: Knowledge }
@@ -13,10 +14,12 @@ type Snapshot { position: Size, knowledge: Knowledge }
 pub type History {
   pub readonly process: Process,
   pub readonly events: List<Event>,
+  // One for each event. They're kept out of the snapshots, which mustn't grow with the history.
+  pub readonly verdicts: List<Verdict?>,
   pub readonly knowledge: Knowledge,
   snapshots: List<Snapshot>,
 }
-  claim is_possible(@process, @events)
+  claim is_possible(@process, @events) and @verdicts.size == @events.size
   // However the events came to be as they are, they've been applied in order.
   claim follows_from(@knowledge, @process, @events)
   claim every snapshot in @snapshots {
@@ -56,7 +59,7 @@ pub spec fn replayed(process: Process, events: [Event]) -> Knowledge {
 pub fn History.new(take process: Process) -> History {
   claim identical(result.process, old process) and result.events.is_empty()
 
-  History { knowledge: Knowledge(process), process, events: [], snapshots: [] }
+  History { knowledge: Knowledge(process), process, events: [], verdicts: [], snapshots: [] }
 }
 
 pub fn History.add(edit self, take event: Event) {
@@ -66,6 +69,7 @@ pub fn History.add(edit self, take event: Event) {
   claim if old event is :reset(label) { @knowledge.keeps_other_means(old @knowledge, label) }
 
   @snapshots.push(Snapshot { position: @events.size, knowledge: copy @knowledge })
+  @verdicts.push(judge(@knowledge, @process, event))
   @events.push(event)
   @knowledge = advance(@knowledge, @process, @events, @events.size - 1)
   @snapshots.retain(snapshot => is_worth_keeping(snapshot.position, @events.size))
@@ -95,6 +99,7 @@ pub fn History.revise(edit self, position: Size, take event: Event) {
       @snapshots.push(Snapshot { position: at, knowledge: copy knowledge })
     }
 
+    @verdicts[at] = judge(knowledge, @process, @events[at])
     knowledge = advance(knowledge, @process, @events, at)
   }
 

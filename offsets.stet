@@ -12,6 +12,7 @@ import ./increments { in_units }
 import ./inference { determine }
 import ./knowledge { is_among, was_run }
 import ./process { is_usable }
+import ./verdicts
 
 pub type Process = process.Process
 pub type Factor = process.Factor
@@ -20,6 +21,8 @@ pub type Setting = increments.Setting
 pub type Event = knowledge.Event
 pub type Run = knowledge.Run
 pub type Label = knowledge.Label
+pub type Verdict = verdicts.Verdict
+pub type Comparison = verdicts.Comparison
 
 // Why a call was refused. A refused call changes nothing.
 pub type Problem =
@@ -114,6 +117,11 @@ pub fn Controller.run(self, name: Str) -> read Run? {
 
   :run(run) = @history.events[try @positions.get(name)] else never
   run
+}
+
+// What became of a run's result, and how surprising it was, or none if there's no such run.
+pub fn Controller.verdict(self, name: Str) -> Verdict? {
+  @history.verdicts[try @positions.get(name)]
 }
 
 // Recommends a setting for the next run. There's one label for each factor, in the same order.

@@ -223,3 +223,22 @@ test "a damaged file is refused" {
   expect Controller.from_json(saved.replace(`["M1"]`, "[]")) fails :wrong_label_count(1, 0)
   expect Controller.from_json(saved.replace(`["M2"]`, `["M3"]`)) fails :unknown_label(_)
 }
+
+test "a result is compared with what was expected in its run's place" {
+  var controller = with_three_corners()
+  controller.start_run("first", ["M2", "brass"], 37)
+  controller.start_run("second", ["M2", "brass"], 37)
+  expect controller.verdict("second") == :awaited and controller.verdict("third") is none
+
+  controller.report("second", 100.1)
+  expect controller.verdict("second") is some(:counted(alone))
+    and alone.expected_result.is_near(100.2, 1e-4)
+    and alone.uncertainty.is_near(0.02, 1e-5)
+    and alone.surprise.is_near(-5.0, 0.01)
+
+  // The three corners have three times a run's variance, so this gets three quarters of the weight.
+  controller.report("first", 100.0)
+  expect controller.verdict("second") is some(:counted(after))
+    and after.expected_result.is_near(100.05, 1e-4)
+    and after.surprise > 0.0
+}

@@ -1,7 +1,7 @@
 // A slow model that's written from the description of the process, and shares no code with the
 // package. It has no recursion over runs: each question is answered from all of them at once.
 
-import offsets { Factor, Setting }
+import offsets { Comparison, Factor, Setting, Verdict }
 
 // A label between two of its resets, and how many runs had had it by then, counting this one.
 data Usage { factor: Int, label: Text, resets: Int, runs: Int }
@@ -77,10 +77,33 @@ pub fn Model.bias(self, factor: Int, label: Text) -> (F64, F64)? {
   @estimate(Sum { has_common: false, usages: [try @latest.get((factor, label))] })
 }
 
-// The mean and variance of a sum, given the results. It writes down the joint normal distribution
-// of the measured runs and that sum, and eliminates the measured runs.
+// Each job's result is compared with what the results before it predict.
+pub fn Model.verdicts(self) -> List<Verdict> {
+  var earlier = List<Job>(), verdicts = List<Verdict>()
+  for job in @jobs {
+    measured = job.measured else {
+      verdicts.push(:awaited)
+      continue
+    }
+
+    (mean, variance) = @estimate_from(earlier, Sum { has_common: true, usages: job.usages })
+    expected_result = baseline + gain * job.setting + mean
+    uncertainty = (variance + noise * noise).sqrt()
+    surprise = (measured - expected_result) / uncertainty
+    verdicts.push(:counted(Comparison { expected_result, uncertainty, surprise }))
+    earlier.push(job)
+  }
+
+  verdicts
+}
+
 fn Model.estimate(self, sum: Sum) -> (F64, F64) {
-  measured = @jobs.filter(job => job.measured is not none)
+  @estimate_from(@jobs.filter(job => job.measured is not none), sum)
+}
+
+// The mean and variance of a sum, given some results. It writes down the joint normal distribution
+// of the measured runs and that sum, and eliminates the measured runs.
+fn Model.estimate_from(self, measured: [Job], sum: Sum) -> (F64, F64) {
   sums = measured.map(job => Sum { has_common: true, usages: job.usages }) + [sum]
   var matrix = sums.map(a => sums.map(b => @covariance(a, b)))
   var errors = measured.map(job => (job.measured else 0.0) - baseline - gain * job.setting) + [0.0]

@@ -161,6 +161,11 @@ test "the wildest results that are accepted leave every number finite" (seed: u3
     setting = Setting.units(pick(edit rng, [Int.min_value(), 1, Int.max_value()]))
     controller.start_run("{run}", labels, setting)
     controller.report("{run}", pick(edit rng, numbers))
+    expect controller.verdict("{run}")?.comparison() is some(comparison)
+      and comparison.expected_result.is_finite()
+      and comparison.uncertainty.is_finite()
+      and comparison.surprise.is_finite()
+
     at = rng.below(3)
     if rng.chance(0.2) {
       controller.reset(Label { factor: factors[at].name, name: labels[at] })

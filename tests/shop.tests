@@ -1,6 +1,6 @@
 // Random days in a shop, in which the package has to agree with the model and keep its rules.
 
-import offsets { Bias, Controller, Factor, Increments, Label, Process, Setting }
+import offsets { Bias, Controller, Factor, Increments, Label, Process, Setting, Verdict }
 import random
 import ./model { Model }
 
@@ -147,6 +147,30 @@ test "each bias and its uncertainty agree with the model's" (factor_count: Facto
   }
 
   for label in shop.controller.labels() { shop.check_bias(label) }
+}
+
+fn Shop.check_verdicts(self) {
+  for run, expected in @model.verdicts() {
+    expect @controller.verdict("{run}") is some(found) and is_like(found, expected)
+  }
+}
+
+fn is_like(found: Verdict, expected: Verdict) -> Bool {
+  match (found, expected) {
+    (:awaited, :awaited) => true
+    (:counted(a), :counted(b)) => a.expected_result.is_near(b.expected_result, 1e-9)
+      and a.uncertainty.is_near(b.uncertainty, 1e-9)
+      and a.surprise.is_near(b.surprise, 1e-9)
+    else => false
+  }
+}
+
+test "the verdicts agree with the model's" (factor_count: FactorCount, seed: u32) {
+  var shop = Shop(factor_count, seed)
+  for _ in 0..80 {
+    shop.step()
+    shop.check_verdicts()
+  }
 }
 
 // Multiplies the spreads that are chosen. The baseline's comes after the factors'.

@@ -1,0 +1,44 @@
+// Judges a run's result against what was known just before the run.
+
+import ./knowledge { Event, Knowledge, Run }
+import ./process { Process }
+
+// How a result compares with what was expected of its run.
+pub data Comparison {
+  expected_result: F64,
+  // A standard deviation, which includes the noise of a single run.
+  uncertainty: F64,
+  // The result minus the expected one, divided by the uncertainty.
+  surprise: F64,
+}
+
+pub type Verdict =
+  // The run has no result.
+  | awaited
+  | counted(Comparison)
+
+// Returns none if the result is awaited.
+pub fn Verdict.comparison(self) -> Comparison? {
+  match self {
+    :awaited => none
+    :counted(comparison) => comparison
+  }
+}
+
+// Returns none for a reset, which has nothing to judge.
+pub fn judge(before: Knowledge, process: Process, event: Event) -> Verdict? {
+  proved require before.can_apply(process, event)
+
+  :run(run) = event else return none
+  measured = run.measured else return :awaited
+  :counted(compare(before, process, run, measured))
+}
+
+fn compare(before: Knowledge, process: Process, run: Run, measured: F64) -> Comparison {
+  proved require run.labels.size == process.factors.size
+
+  bias = before.next_bias(process, run.labels)
+  expected_result = process.unbiased_result(F64(run.setting)) + bias.mean
+  uncertainty = (bias.variance + process.noise.powi(2)).sqrt()
+  Comparison { expected_result, uncertainty, surprise: (measured - expected_result) / uncertainty }
+}
