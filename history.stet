@@ -2,17 +2,20 @@
 //
 // A result may arrive for any past run, and the events from there on are then applied again.
 // Snapshots let that start near the run. They thin out with age, so that n events need about
-// log2(n) of them, and a result that's k events late replays fewer than 3k.
+// log2(n) of them, and a result that's k events late replays fewer than 3k. A new limit replays
+// them all.
 
 import ./knowledge { Event, Knowledge, still_fits, was_run }
 import ./process { Process }
-import ./verdicts { Verdict, judge }
+import ./verdicts { Verdict, judge, without_result }
 
 // What was known just before the event at this position.
 type Snapshot { position: Size, knowledge: Knowledge }
 
 pub type History {
   pub readonly process: Process,
+  // A result that's more surprising than this is held.
+  pub readonly limit: F64?,
   pub readonly events: List<Event>,
   // One for each event. They're kept out of the snapshots, which mustn't grow with the history.
   pub readonly verdicts: List<Verdict?>,
@@ -20,11 +23,14 @@ pub type History {
   snapshots: List<Snapshot>,
 }
   claim is_possible(@process, @events) and @verdicts.size == @events.size
-  // However the events came to be as they are, they've been applied in order.
-  claim follows_from(@knowledge, @process, @events)
+  // However the events and the limit came to be as they are, they've been applied in order.
+  claim follows_from(@knowledge, @process, @limit, @events)
+  claim every at, verdict in @verdicts {
+    identical(verdict, last_verdict(@process, @limit, @events[..at + 1]))
+  }
   claim every snapshot in @snapshots {
     snapshot.position <= @events.size
-      and follows_from(snapshot.knowledge, @process, @events[..snapshot.position])
+      and follows_from(snapshot.knowledge, @process, @limit, @events[..snapshot.position])
   }
 
 // A run has a label for each factor, and a label is only reset once it has been run.
@@ -43,10 +49,11 @@ pub spec fn are_alike(a: Event, b: Event) -> Bool {
   identical(a, b) or (a is :run(x) and b is :run(y) and identical(x.labels, y.labels))
 }
 
-spec fn follows_from(knowledge: Knowledge, process: Process, events: [Event]) -> Bool {
+spec fn follows_from(knowledge: Knowledge, process: Process, limit: F64?, events: [Event]) -> Bool {
   opaque
 
-  identical(knowledge, replayed(process, events)) and knowledge.fits(process, events)
+  lessons = counted(process, limit, events)
+  identical(knowledge, replayed(process, lessons)) and knowledge.fits(process, lessons)
 }
 
 // What's known after applying each event in turn, starting from nothing.
@@ -56,22 +63,53 @@ pub spec fn replayed(process: Process, events: [Event]) -> Knowledge {
   if before.can_apply(process, last) { before.after(process, last) } else { before }
 }
 
+// The events, as if the results that are held had never been reported.
+pub spec fn counted(process: Process, limit: F64?, events: [Event]) -> [Event] {
+  claim result.size == events.size
+
+  last = events.last() else return []
+  earlier = counted(process, limit, events[..events.size - 1])
+  is_held = verdict_after(process, limit, earlier, last) is some(:held(_))
+  earlier + [if is_held { without_result(last) } else { last }]
+}
+
+// The last event is judged by the earlier ones that count.
+pub spec fn last_verdict(process: Process, limit: F64?, events: [Event]) -> Verdict? {
+  last = try events.last()
+  verdict_after(process, limit, counted(process, limit, events[..events.size - 1]), last)
+}
+
+spec fn verdict_after(process: Process, limit: F64?, lessons: [Event], event: Event) -> Verdict? {
+  before = replayed(process, lessons)
+  if before.can_apply(process, event) { judge(before, process, limit, event) } else { none }
+}
+
 pub fn History.new(take process: Process) -> History {
   claim identical(result.process, old process) and result.events.is_empty()
+  claim result.limit is none
 
-  History { knowledge: Knowledge(process), process, events: [], verdicts: [], snapshots: [] }
+  History {
+    knowledge: Knowledge(process),
+    process,
+    limit: none,
+    events: [],
+    verdicts: [],
+    snapshots: [],
+  }
 }
 
 pub fn History.add(edit self, take event: Event) {
   proved require may_follow(@process, @events, event)
 
   claim identical(@events, old @events + [old event]) and identical(@process, old @process)
+  claim identical(@limit, old @limit)
   claim if old event is :reset(label) { @knowledge.keeps_other_means(old @knowledge, label) }
 
   @snapshots.push(Snapshot { position: @events.size, knowledge: copy @knowledge })
-  @verdicts.push(judge(@knowledge, @process, event))
   @events.push(event)
-  @knowledge = advance(@knowledge, @process, @events, @events.size - 1)
+  (knowledge, verdict) = advance(@knowledge, @process, @limit, @events, @events.size - 1)
+  @knowledge = knowledge
+  @verdicts.push(verdict)
   @snapshots.retain(snapshot => is_worth_keeping(snapshot.position, @events.size))
 }
 
@@ -81,42 +119,75 @@ pub fn History.revise(edit self, position: Size, take event: Event) {
   proved require are_alike(@events[position], event)
 
   claim identical(@events, (old @events)[..position] + [old event] + (old @events)[position + 1..])
-  claim identical(@process, old @process)
+  claim identical(@process, old @process) and identical(@limit, old @limit)
 
   @snapshots.retain(snapshot => snapshot.position <= position)
   @events[position] = event
+  @knowledge = replay(@process, @limit, @events, edit @verdicts, edit @snapshots)
+}
 
-  var start = 0, knowledge = Knowledge(@process)
-  if @snapshots.pop() is some(snapshot) {
+pub fn History.set_limit(edit self, limit: F64?) {
+  claim identical(@limit, limit)
+  claim identical(@events, old @events) and identical(@process, old @process)
+
+  @limit = limit
+  @snapshots.clear()
+  @knowledge = replay(@process, @limit, @events, edit @verdicts, edit @snapshots)
+}
+
+// Judges and applies the events from the last snapshot on, and returns what's known at the end.
+fn replay(
+  process: Process,
+  limit: F64?,
+  events: [Event],
+  edit verdicts: [Verdict?],
+  edit snapshots: List<Snapshot>,
+) -> Knowledge {
+  proved require is_possible(process, events) and verdicts.size == events.size
+
+  var start = 0, knowledge = Knowledge(process)
+  if snapshots.pop() is some(snapshot) {
     (start, knowledge) = (snapshot.position, snapshot.knowledge)
   }
 
-  for at in start..@events.size {
-    // The replay starts from a snapshot that the revised event had no part in.
-    invariant follows_from(knowledge, @process, @events[..at])
+  for at in start..events.size {
+    // The replay starts from a snapshot that the change had no part in.
+    invariant follows_from(knowledge, process, limit, events[..at])
 
-    if is_worth_keeping(at, @events.size) {
-      @snapshots.push(Snapshot { position: at, knowledge: copy knowledge })
+    if is_worth_keeping(at, events.size) {
+      snapshots.push(Snapshot { position: at, knowledge: copy knowledge })
     }
 
-    @verdicts[at] = judge(knowledge, @process, @events[at])
-    knowledge = advance(knowledge, @process, @events, at)
+    (knowledge, verdicts[at]) = advance(knowledge, process, limit, events, at)
   }
 
-  @knowledge = knowledge
+  knowledge
 }
 
-// Applies the event at a position to what was known just before it.
-fn advance(take before: Knowledge, process: Process, events: [Event], at: Size) -> Knowledge {
+// Judges the event at a position by what was known just before it, and applies it.
+fn advance(
+  take before: Knowledge,
+  process: Process,
+  limit: F64?,
+  events: [Event],
+  at: Size,
+) -> (Knowledge, Verdict?) {
   proved require at < events.size and may_follow(process, events[..at], events[at])
-  proved require follows_from(before, process, events[..at])
+  proved require follows_from(before, process, limit, events[..at])
 
-  claim follows_from(result, process, events[..at + 1])
+  claim follows_from(result.0, process, limit, events[..at + 1])
+  claim identical(result.1, last_verdict(process, limit, events[..at + 1]))
 
   spec earlier = before
-  after = before.after(process, events[at])
-  proof still_fits(earlier, after, process, events[..at + 1])
-  after
+  verdict = judge(before, process, limit, events[at])
+  after = if verdict is some(:held(_)) {
+    before.after(process, without_result(events[at]))
+  } else {
+    before.after(process, events[at])
+  }
+
+  proof still_fits(earlier, after, process, counted(process, limit, events[..at + 1]))
+  (after, verdict)
 }
 
 // The rounder a position is in binary, the longer its snapshot lasts. This only affects speed.

@@ -29,6 +29,7 @@ pub type Problem =
   | invalid_process(Text)
   | wrong_label_count(expected: Int, given: Int)
   | unusable_number(F64)
+  | invalid_limit(F64)
   | duplicate_run(Text)
   | unknown_run(Text)
   | already_reported(Text)
@@ -42,6 +43,7 @@ Problem is Shown {
       :wrong_label_count(expected, given) =>
         "expected {expected} labels, one per factor, not {given}"
       :unusable_number(number) => "{number} isn't a number from -1e30 to 1e30"
+      :invalid_limit(limit) => "a limit must be from 1 to 1e30, not {limit}"
       :duplicate_run(name) => "there's already a run named {name}"
       :unknown_run(name) => "there's no run named {name}"
       :already_reported(name) => "run {name} already has a different result"
@@ -65,7 +67,7 @@ pub data Recommendation {
 }
 
 pub type Advice =
-  // The measured runs determine this combination.
+  // The results that count determine this combination.
   | ready(Recommendation)
   // They don't, so this is only the best guess to try in a pilot run.
   | needs_pilot(Recommendation)
@@ -122,6 +124,25 @@ pub fn Controller.run(self, name: Str) -> read Run? {
 // What became of a run's result, and how surprising it was, or none if there's no such run.
 pub fn Controller.verdict(self, name: Str) -> Verdict? {
   @history.verdicts[try @positions.get(name)]
+}
+
+// The names of the runs whose results are held, in run order.
+pub fn Controller.held_runs(self) -> List<Text> {
+  var names = List<Text>()
+  for at, event in @history.events {
+    if event is :run(run) and @history.verdicts[at] is some(:held(_)) { names.push(run.name) }
+  }
+
+  names
+}
+
+pub fn Controller.limit(self) -> F64? { @history.limit }
+
+// Holds each result whose surprise, either way, is more than the limit. With none, every result
+// counts. The whole history is judged again, as if the limit had always been there.
+pub fn Controller.set_limit(edit self, limit: F64?) fails Problem {
+  if limit is some(most) and not (1.0 <= most <= 1e30) { fail :invalid_limit(most) }
+  if limit != @limit() { @history.set_limit(limit) }
 }
 
 // Recommends a setting for the next run. There's one label for each factor, in the same order.
@@ -202,8 +223,9 @@ pub fn Controller.start_run(edit self, name: Str, labels: [Text], setting: Setti
   @add_run(Run { name, labels, setting })
 }
 
-// Reports a run's result, at any time after the run was started. It counts at once, in the run's
-// own place in the order. Reporting the same result again does nothing.
+// Reports a run's result, at any time after the run was started. It's judged at once, in the run's
+// own place in the order, and counts unless it's held. Reporting the same result again does
+// nothing.
 pub fn Controller.report(edit self, name: Str, measured: F64) fails Problem {
   claim succeeds
     == (is_usable(measured)
@@ -325,14 +347,18 @@ fn as_bias(known: Estimate) -> Bias {
 }
 
 // Only what the user said is saved, so a damaged file can't hold estimates that don't fit its runs.
-data Saved { process: Process, events: List<Event> }
+data Saved { process: Process, limit: F64? = none, events: List<Event> }
 Saved is Json { is_saved = true }
 
-// Writes the process and its whole history, including the runs that still await results.
+// Writes the process, the limit and the whole history, including the runs that still await results.
 pub fn Controller.to_json(self) -> Text {
-  claim json.spells(result, Saved { process: @history.process, events: @history.events })
+  claim json.spells(result, Saved {
+    process: @history.process,
+    limit: @history.limit,
+    events: @history.events,
+  })
 
-  json.encode(Saved { process: @process(), events: @events() })
+  json.encode(Saved { process: @process(), limit: @limit(), events: @events() })
 }
 
 // Reads what to_json wrote, and applies its events again, with the checks that they first had.
@@ -348,16 +374,18 @@ pub fn Controller.from_json(text: [u8]) -> Controller fails Problem {
   }
 
   saved = json.decode_saved<Saved>(text) catch e { fail :unreadable("{e}") }
-  restore(saved.process, saved.events)
+  restore(saved.process, saved.limit, saved.events)
 }
 
-fn restore(take description: Process, take events: List<Event>) -> Controller fails Problem {
+fn restore(take description: Process, limit: F64?, take events: List<Event>) -> Controller
+    fails Problem {
   claim succeeds == can_restore(old description, old events)
   claim if succeeds {
     identical(result.process(), old description) and identical(result.events(), old events)
   }
 
   var controller = Controller(description)
+  controller.set_limit(limit)
   for at, event in take events {
     invariant identical(controller.process(), old description)
     invariant identical(controller.events(), (old events)[..at])

@@ -209,12 +209,16 @@ const saved: Text = `{"process":{"factors":[{"name":"machine","spread":10}],"gai
 
 test "a result can be reported after a restart" {
   var controller = Controller.from_json(saved)
+  expect controller.limit() is none
   expect controller.recommend(["M1"], 100.0) is :ready(next) and next.setting == 39
   controller.report("two", 90.0)
   expect controller.recommend(["M2"], 100.0) is :needs_pilot(_)
 }
 
 test "a damaged file is refused" {
+  expect Controller.from_json(saved.replace(`"events"`, `"limit":0,"events"`)) fails :invalid_limit(
+    _
+  )
   expect Controller.from_json(saved[..100]) fails :unreadable(_)
   expect Controller.from_json(saved.replace("measured", "measure")) fails :unreadable(_)
   expect Controller.from_json(saved.replace("0.25", "0")) fails :invalid_process(_)

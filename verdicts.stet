@@ -16,22 +16,31 @@ pub type Verdict =
   // The run has no result.
   | awaited
   | counted(Comparison)
+  // It's more surprising than the limit allows, so it teaches nothing.
+  | held(Comparison)
 
 // Returns none if the result is awaited.
 pub fn Verdict.comparison(self) -> Comparison? {
   match self {
     :awaited => none
-    :counted(comparison) => comparison
+    :counted(comparison) | :held(comparison) => comparison
   }
 }
 
 // Returns none for a reset, which has nothing to judge.
-pub fn judge(before: Knowledge, process: Process, event: Event) -> Verdict? {
+pub fn judge(before: Knowledge, process: Process, limit: F64?, event: Event) -> Verdict? {
   proved require before.can_apply(process, event)
 
   :run(run) = event else return none
   measured = run.measured else return :awaited
-  :counted(compare(before, process, run, measured))
+  comparison = compare(before, process, run, measured)
+  if limit is some(most) and comparison.surprise.abs() > most { return :held(comparison) }
+  :counted(comparison)
+}
+
+// A run whose result is held still adds its labels and wears its machine, like one that has none.
+pub fn without_result(event: Event) -> Event {
+  if event is :run(run) { :run(Run { ..run, measured: none }) } else { event }
 }
 
 fn compare(before: Knowledge, process: Process, run: Run, measured: F64) -> Comparison {

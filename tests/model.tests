@@ -14,6 +14,7 @@ data Job { usages: List<Usage>, setting: F64, measured: F64? }
 pub type Model {
   factors: List<Factor>,
   baseline_spread: F64,
+  pub limit: F64? = none,
   jobs: List<Job> = [],
   latest: Map<(Int, Text), Usage> = Map(),
 }
@@ -77,7 +78,7 @@ pub fn Model.bias(self, factor: Int, label: Text) -> (F64, F64)? {
   @estimate(Sum { has_common: false, usages: [try @latest.get((factor, label))] })
 }
 
-// Each job's result is compared with what the results before it predict.
+// Each job's result is compared with what the earlier results that count predict.
 pub fn Model.verdicts(self) -> List<Verdict> {
   var earlier = List<Job>(), verdicts = List<Verdict>()
   for job in @jobs {
@@ -90,16 +91,31 @@ pub fn Model.verdicts(self) -> List<Verdict> {
     expected_result = baseline + gain * job.setting + mean
     uncertainty = (variance + noise * noise).sqrt()
     surprise = (measured - expected_result) / uncertainty
-    verdicts.push(:counted(Comparison { expected_result, uncertainty, surprise }))
-    earlier.push(job)
+    comparison = Comparison { expected_result, uncertainty, surprise }
+    if @limit is some(limit) and (surprise > limit or surprise < -limit) {
+      verdicts.push(:held(comparison))
+    } else {
+      verdicts.push(:counted(comparison))
+      earlier.push(job)
+    }
   }
 
   verdicts
 }
 
-fn Model.estimate(self, sum: Sum) -> (F64, F64) {
-  @estimate_from(@jobs.filter(job => job.measured is not none), sum)
+fn Model.jobs_that_count(self) -> List<Job> {
+  // Judging every job is too slow for the largest shops, which have no limit.
+  if @limit is none { return @jobs.filter(job => job.measured is not none) }
+
+  var jobs = List<Job>()
+  for at, verdict in @verdicts() {
+    if verdict is :counted(_) { jobs.push(@jobs[at]) }
+  }
+
+  jobs
 }
+
+fn Model.estimate(self, sum: Sum) -> (F64, F64) { @estimate_from(@jobs_that_count(), sum) }
 
 // The mean and variance of a sum, given some results. It writes down the joint normal distribution
 // of the measured runs and that sum, and eliminates the measured runs.
@@ -122,7 +138,7 @@ fn Model.estimate_from(self, measured: [Job], sum: Sum) -> (F64, F64) {
 
 // A run is determined if its row would add nothing to the rank of the design matrix.
 pub fn Model.determines(self, labels: [Text]) -> Bool {
-  measured = @jobs.filter(job => job.measured is not none).map(job => job.usages)
+  measured = @jobs_that_count().map(job => job.usages)
   rank(measured) == rank(measured + [@next_usages(labels)])
 }
 

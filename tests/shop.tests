@@ -90,6 +90,18 @@ fn Shop.step(edit self) {
   }
 }
 
+// The results scatter far more than the noise, so even the highest of these limits holds some.
+fn Shop.change_limit(edit self) {
+  limits: List<F64?> = [none, 1.0, 2.0, 4.0, 8.0]
+  @model.limit = limits[@rng.below(limits.size)]
+  @controller.set_limit(@model.limit)
+}
+
+fn Shop.step_with_limits(edit self) {
+  if @run_count == 0 or @rng.chance(0.05) { @change_limit() }
+  @step()
+}
+
 fn busy_shop(factor_count: FactorCount, seed: u32) -> Shop {
   var shop = Shop(factor_count, seed)
   for _ in 0..80 { shop.step() }
@@ -150,26 +162,74 @@ test "each bias and its uncertainty agree with the model's" (factor_count: Facto
 }
 
 fn Shop.check_verdicts(self) {
+  var held = List<Text>()
   for run, expected in @model.verdicts() {
     expect @controller.verdict("{run}") is some(found) and is_like(found, expected)
+    if expected is :held(_) { held.push("{run}") }
   }
+
+  expect @controller.held_runs() == held
 }
 
 fn is_like(found: Verdict, expected: Verdict) -> Bool {
   match (found, expected) {
     (:awaited, :awaited) => true
-    (:counted(a), :counted(b)) => a.expected_result.is_near(b.expected_result, 1e-9)
+    (:counted(a), :counted(b)) | (:held(a), :held(b)) => a.expected_result.is_near(
+      b.expected_result,
+      1e-9,
+    )
       and a.uncertainty.is_near(b.uncertainty, 1e-9)
       and a.surprise.is_near(b.surprise, 1e-9)
     else => false
   }
 }
 
-test "the verdicts agree with the model's" (factor_count: FactorCount, seed: u32) {
+test "the verdicts and their effects agree with the model's" (
+  factor_count: FactorCount,
+  seed: u32,
+) {
   var shop = Shop(factor_count, seed)
   for _ in 0..80 {
-    shop.step()
+    shop.step_with_limits()
     shop.check_verdicts()
+    labels = shop.pick_labels()
+    shop.check_advice(labels)
+  }
+}
+
+fn busy_shop_with_limits(factor_count: FactorCount, seed: u32) -> Shop {
+  var shop = Shop(factor_count, seed)
+  for _ in 0..120 { shop.step_with_limits() }
+  shop
+}
+
+test "a held result teaches nothing" (factor_count: FactorCount, seed: u32) {
+  var shop = busy_shop_with_limits(factor_count, seed)
+  var untold = copy shop.controller
+  untold.set_limit(none)
+  for name in shop.controller.held_runs() { untold.withdraw(name) }
+
+  expect untold.common_bias() == shop.controller.common_bias()
+  for label in untold.labels() { expect untold.bias(label) == shop.controller.bias(label) }
+  for _ in 0..10 {
+    labels = shop.pick_labels()
+    (a, b) = (untold.recommend(labels, 31.0), shop.controller.recommend(labels, 31.0))
+    expect a.best_guess() == b.best_guess() and (a is :needs_pilot(_)) == (b is :needs_pilot(_))
+  }
+}
+
+// Loading sets the limit first, and applies each result in turn.
+test "the order of reports and limits leaves no trace" (factor_count: FactorCount, seed: u32) {
+  var shop = busy_shop_with_limits(factor_count, seed)
+  restored = Controller.from_json(shop.controller.to_json())
+  expect restored.limit() == shop.model.limit and restored.events() == shop.controller.events()
+  for run in 0..shop.run_count {
+    expect restored.verdict("{run}") == shop.controller.verdict("{run}")
+  }
+
+  for _ in 0..10 {
+    labels = shop.pick_labels()
+    expect restored.recommend(labels, 31.0) == shop.controller.recommend(labels, 31.0)
   }
 }
 

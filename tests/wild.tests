@@ -1,0 +1,131 @@
+// Wild results and shifted labels, in the plating shop of the README's example.
+
+import offsets { Comparison, Controller, Factor, Increments, Process, Setting }
+
+const plating = Process {
+  factors: [
+    Factor { name: "tank", spread: 2.0, drift: 0.02 },
+    Factor { name: "metal", spread: 2.0 },
+  ],
+  gain: 0.5,
+  baseline: 5.0,
+  baseline_spread: 2.0,
+  noise: 0.1,
+  increments: Increments { lowest: 10, highest: 60, step: 0.5 },
+}
+
+fn Controller.plate(
+  edit self,
+  job: Int,
+  tank: Str,
+  metal: Str,
+  measured: F64?,
+  setting: Setting = 40,
+) {
+  @start_run("job {job}", [tank, metal], setting)
+  if measured is some(value) { @report("job {job}", value) }
+}
+
+fn after_three_jobs() -> Controller {
+  var shop = Controller(plating)
+  shop.set_limit(4.0)
+  shop.plate(1, "A", "steel", 26.0)
+  shop.plate(2, "A", "brass", 28.0)
+  shop.plate(3, "B", "steel", 23.5)
+  shop
+}
+
+fn Controller.advice(self, tank: Str, metal: Str, target: F64 = 25.0) -> Text {
+  advice = @recommend([tank, metal], target)
+  setting = advice.best_guess().setting.text().without_trailing_zeros()
+  match advice {
+    :ready(_) => "ready at {setting}"
+    :needs_pilot(_) => "pilot at {setting}"
+    :out_of_range(_) => "out of range at {setting}"
+  }
+}
+
+// A job's verdict and its surprise.
+fn Controller.status(self, job: Int, places: Size = 2) -> Text {
+  match @verdict("job {job}") else panic("no such job") {
+    :awaited => "awaited"
+    :counted(comparison) => "counted {comparison.surprise.to_fixed(places)}"
+    :held(comparison) => "held {comparison.surprise.to_fixed(places)}"
+  }
+}
+
+fn Controller.comparison(self, job: Int) -> Comparison {
+  @verdict("job {job}")?.comparison() else panic("no result")
+}
+
+test "a slipped decimal point is held, for as long as there's a limit" {
+  var shop = after_three_jobs()
+  for job in 1..=3 { expect shop.verdict("job {job}") is some(:counted(_)) }
+  shop.plate(4, "A", "steel", 260.0)
+  held = shop.comparison(4)
+  expect shop.status(4, places: 1) == "held 1623.5"
+  expect held.expected_result.to_fixed(2) == "26.00" and held.uncertainty.to_fixed(3) == "0.144"
+  expect shop.held_runs() == ["job 4"] and shop.run("job 4")?.measured == 260.0
+  expect shop.advice("A", "steel") == "ready at 38"
+
+  shop.set_limit(none)
+  expect shop.limit() is none and shop.verdict("job 4") == :counted(held)
+  expect shop.advice("A", "steel") == "out of range at 10"
+  shop.set_limit(4.0)
+  expect shop.advice("A", "steel") == "ready at 38"
+
+  expect shop.report("job 4", 26.1) fails :already_reported("job 4")
+  shop.withdraw("job 4")
+  shop.report("job 4", 26.1)
+  expect shop.status(4) == "counted 0.70"
+}
+
+test "an earlier result has the later ones judged afresh" {
+  var shop = after_three_jobs()
+  shop.plate(4, "C", "steel", none)
+  shop.plate(5, "C", "steel", none)
+  var in_order = copy shop
+
+  shop.report("job 5", 30.0)
+  expect shop.status(4) == "awaited" and shop.status(5) == "counted 2.31"
+  expect shop.advice("C", "steel") == "ready at 30"
+  shop.report("job 4", 27.0)
+  expect shop.status(4) == "counted 1.04" and shop.status(5) == "held 21.04"
+  expect shop.advice("C", "steel") == "ready at 36"
+
+  in_order.report("job 4", 27.0)
+  in_order.report("job 5", 30.0)
+  for job in 4..=5 {
+    expect in_order.verdict("job {job}") == shop.verdict("job {job}")
+  }
+
+  expect in_order.recommend(["C", "steel"], 25.0) == shop.recommend(["C", "steel"], 25.0)
+
+  shop.withdraw("job 4")
+  expect shop.status(5) == "counted 2.31"
+}
+
+test "a held pilot leaves the need for one" {
+  var shop = after_three_jobs()
+  shop.plate(4, "C", "steel", 30.0, setting: 20)
+  expect shop.status(4) == "held 6.57" and shop.advice("C", "steel") == "pilot at 41"
+}
+
+test "a surprise of exactly the limit counts, either way" {
+  var shop = after_three_jobs()
+  shop.plate(4, "A", "steel", each(25.0, 27.0))
+  size = shop.comparison(4).surprise.abs()
+  shop.set_limit(size)
+  expect shop.held_runs().is_empty()
+  shop.set_limit(F64.from_bits(size.bits() - 1))
+  expect shop.held_runs() == ["job 4"]
+}
+
+test "a controller starts with no limit, and takes one from 1 to 1e30" {
+  var shop = Controller(plating)
+  expect shop.limit() is none
+  limit = each(1.0, 1e30)
+  shop.set_limit(limit)
+  expect shop.set_limit(each(0.9999999999999999, 1.000000000000001e30)) fails :invalid_limit(_)
+  expect shop.limit() == limit
+}
