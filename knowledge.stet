@@ -2,6 +2,7 @@
 
 part proofs/knowledge
 
+import json { Json }
 import ./blind_spots { BlindSpots }
 import ./estimator { Estimate, Estimator }
 import ./increments { Setting }
@@ -13,7 +14,17 @@ import ./sums { Mix, Sum, mixed, sum_of }
 pub data Label { factor: Text, name: Text }
 
 // The labels are in the order of the process's factors.
-pub data Run { name: Text, labels: List<Text>, setting: Setting, measured: F64? = none }
+pub data Run {
+  name: Text,
+  labels: List<Text>,
+  setting: Setting,
+  measured: F64? = none,
+  // Whether the user has said that the result counts, however surprising it is.
+  is_confirmed: Bool = false,
+}
+
+// Few runs are confirmed, so the others don't take up room in a file to say that they aren't.
+pub Run is Json { omits_defaults = true }
 
 pub type Event = run(Run) | reset(Label)
 

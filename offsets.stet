@@ -33,6 +33,7 @@ pub type Problem =
   | duplicate_run(Text)
   | unknown_run(Text)
   | already_reported(Text)
+  | no_result(Text)
   | unknown_label(Label)
   | unreadable(Text)
 
@@ -47,6 +48,7 @@ Problem is Shown {
       :duplicate_run(name) => "there's already a run named {name}"
       :unknown_run(name) => "there's no run named {name}"
       :already_reported(name) => "run {name} already has a different result"
+      :no_result(name) => "run {name} has no result to confirm"
       :unknown_label(label) => "no run has had {label.name} as its {label.factor}"
       :unreadable(reason) => "this isn't a saved controller: {reason}"
     }
@@ -232,7 +234,7 @@ pub fn Controller.report(edit self, name: Str, measured: F64) fails Problem {
       and (old self).run(name) is some(run)
       and (run.measured is none or run.measured == measured))
   claim if succeeds and (old self).run(name)?.measured is none {
-    @has_set_result(old self, name, measured)
+    @has_set_result(old self, name, measured, is_confirmed: false)
   } else {
     identical(self, old self)
   }
@@ -241,20 +243,35 @@ pub fn Controller.report(edit self, name: Str, measured: F64) fails Problem {
   earlier = (@run(name) else fail :unknown_run(name)).measured
   if earlier == measured { return }
   if earlier is not none { fail :already_reported(name) }
-  @set_result(name, measured)
+  @set_result(name, measured, is_confirmed: false)
 }
 
-// Takes back a run's result, as if it had never been reported. Another can then be reported.
-pub fn Controller.withdraw(edit self, name: Str) fails Problem {
-  claim fails == ((old self).run(name) is none)
-  claim if (old self).run(name)?.measured is not none {
-    @has_set_result(old self, name, none)
+// Makes a run's result count, however surprising it is or later becomes.
+pub fn Controller.confirm(edit self, name: Str) fails Problem {
+  claim fails == ((old self).run(name)?.measured is none)
+  claim if succeeds and (old self).run(name) is some(run) and not run.is_confirmed {
+    @has_set_result(old self, name, run.measured, is_confirmed: true)
   } else {
     identical(self, old self)
   }
 
   run = @run(name) else fail :unknown_run(name)
-  if run.measured is not none { @set_result(name, none) }
+  measured = run.measured else fail :no_result(name)
+  if not run.is_confirmed { @set_result(name, measured, is_confirmed: true) }
+}
+
+// Takes back a run's result, as if it had never been reported or confirmed. Another can then be
+// reported.
+pub fn Controller.withdraw(edit self, name: Str) fails Problem {
+  claim fails == ((old self).run(name) is none)
+  claim if (old self).run(name)?.measured is not none {
+    @has_set_result(old self, name, none, is_confirmed: false)
+  } else {
+    identical(self, old self)
+  }
+
+  run = @run(name) else fail :unknown_run(name)
+  if run.measured is not none { @set_result(name, none, is_confirmed: false) }
 }
 
 // Says that a label's bias has changed by an unknown amount, as a machine's does in maintenance.
@@ -409,15 +426,17 @@ fn Controller.add_run(edit self, take run: Run) fails Problem {
   @check_labels(run.labels)
   if @positions.has(run.name) { fail :duplicate_run(run.name) }
   if run.measured is some(measured) and not is_usable(measured) { fail :unusable_number(measured) }
+  if run.is_confirmed and run.measured is none { fail :no_result(run.name) }
   @positions[run.name] = @history.events.size
   @history.add(:run(run))
 }
 
-fn Controller.set_result(edit self, name: Str, measured: F64?) {
-  proved require @positions.has(name) and if measured is some(value) { is_usable(value) }
+fn Controller.set_result(edit self, name: Str, measured: F64?, is_confirmed: Bool) {
+  proved require @positions.has(name)
+  proved require if measured is some(value) { is_usable(value) } else { not is_confirmed }
 
   run = @run(name) else never
-  @history.revise(@positions[name], :run(Run { ..run, measured }))
+  @history.revise(@positions[name], :run(Run { ..run, measured, is_confirmed }))
 }
 
 fn Controller.check_labels(self, labels: [Text]) fails Problem {
@@ -432,12 +451,18 @@ spec fn Controller.has_added(self, before: Controller, event: Event) -> Bool {
 }
 
 // The named run has this result, and no other event has changed or moved.
-spec fn Controller.has_set_result(self, before: Controller, name: Str, measured: F64?) -> Bool {
+spec fn Controller.has_set_result(
+  self,
+  before: Controller,
+  name: Str,
+  measured: F64?,
+  is_confirmed: Bool,
+) -> Bool {
   identical(@process(), before.process())
     and @events().size == before.events().size
     and every at, event in before.events() {
       if event is :run(run) and run.name == name {
-        identical(@events()[at], :run(Run { ..run, measured }))
+        identical(@events()[at], :run(Run { ..run, measured, is_confirmed }))
       } else {
         identical(@events()[at], event)
       }
@@ -454,7 +479,9 @@ spec fn Advice.is_same_but_for_uncertainty(self, other: Advice) -> Bool {
 }
 
 spec fn has_usable_result(event: Event) -> Bool {
-  if event is :run(run) and run.measured is some(measured) { measured.abs() <= 1e30 }
+  if event is :run(run) {
+    if run.measured is some(measured) { measured.abs() <= 1e30 } else { not run.is_confirmed }
+  }
 }
 
 // Whether some calls could have led to these events.

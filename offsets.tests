@@ -215,7 +215,15 @@ test "a result can be reported after a restart" {
   expect controller.recommend(["M2"], 100.0) is :needs_pilot(_)
 }
 
+test "with no limit and no confirmation, runs are saved as they were before those existed" {
+  text = Controller.from_json(saved).to_json()
+  expect not text.contains("limit") and not text.contains("confirmed")
+}
+
 test "a damaged file is refused" {
+  expect Controller.from_json(
+    saved.replace(`"measured":102`, `"is_confirmed":true`)
+  ) fails :no_result("one")
   expect Controller.from_json(saved.replace(`"events"`, `"limit":0,"events"`)) fails :invalid_limit(
     _
   )

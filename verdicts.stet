@@ -18,12 +18,14 @@ pub type Verdict =
   | counted(Comparison)
   // It's more surprising than the limit allows, so it teaches nothing.
   | held(Comparison)
+  // It counts, however surprising it is.
+  | confirmed(Comparison)
 
 // Returns none if the result is awaited.
 pub fn Verdict.comparison(self) -> Comparison? {
   match self {
     :awaited => none
-    :counted(comparison) | :held(comparison) => comparison
+    :counted(comparison) | :held(comparison) | :confirmed(comparison) => comparison
   }
 }
 
@@ -34,6 +36,7 @@ pub fn judge(before: Knowledge, process: Process, limit: F64?, event: Event) -> 
   :run(run) = event else return none
   measured = run.measured else return :awaited
   comparison = compare(before, process, run, measured)
+  if run.is_confirmed { return :confirmed(comparison) }
   if limit is some(most) and comparison.surprise.abs() > most { return :held(comparison) }
   :counted(comparison)
 }

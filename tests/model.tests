@@ -9,7 +9,7 @@ data Usage { factor: Int, label: Text, resets: Int, runs: Int }
 // A sum of biases, such as a run's.
 data Sum { has_common: Bool, usages: List<Usage> }
 
-data Job { usages: List<Usage>, setting: F64, measured: F64? }
+data Job { usages: List<Usage>, setting: F64, measured: F64?, is_confirmed: Bool = false }
 
 pub type Model {
   factors: List<Factor>,
@@ -33,7 +33,16 @@ pub fn Model.start_run(edit self, labels: [Text], setting: Setting) {
   @jobs.push(Job { usages, setting: F64(setting), measured: none })
 }
 
-pub fn Model.set_result(edit self, job: Int, measured: F64?) { @jobs[job].measured = measured }
+pub fn Model.set_result(edit self, job: Int, measured: F64?) {
+  @jobs[job].measured = measured
+  @jobs[job].is_confirmed = false
+}
+
+// Returns false if the job has no result.
+pub fn Model.confirm(edit self, job: Int) -> Bool {
+  @jobs[job].is_confirmed = @jobs[job].measured is not none
+  @jobs[job].is_confirmed
+}
 
 // Returns false if no run has had the label.
 pub fn Model.reset(edit self, factor: Int, label: Text) -> Bool {
@@ -92,7 +101,10 @@ pub fn Model.verdicts(self) -> List<Verdict> {
     uncertainty = (variance + noise * noise).sqrt()
     surprise = (measured - expected_result) / uncertainty
     comparison = Comparison { expected_result, uncertainty, surprise }
-    if @limit is some(limit) and (surprise > limit or surprise < -limit) {
+    if job.is_confirmed {
+      verdicts.push(:confirmed(comparison))
+      earlier.push(job)
+    } else if @limit is some(limit) and (surprise > limit or surprise < -limit) {
       verdicts.push(:held(comparison))
     } else {
       verdicts.push(:counted(comparison))
@@ -109,7 +121,7 @@ fn Model.jobs_that_count(self) -> List<Job> {
 
   var jobs = List<Job>()
   for at, verdict in @verdicts() {
-    if verdict is :counted(_) { jobs.push(@jobs[at]) }
+    if verdict is :counted(_) | :confirmed(_) { jobs.push(@jobs[at]) }
   }
 
   jobs

@@ -97,9 +97,19 @@ fn Shop.change_limit(edit self) {
   @controller.set_limit(@model.limit)
 }
 
+fn Shop.confirm(edit self) {
+  run = @rng.below(@run_count)
+  if @model.confirm(run) {
+    @controller.confirm("{run}")
+  } else {
+    expect @controller.confirm("{run}") fails :no_result(_)
+  }
+}
+
 fn Shop.step_with_limits(edit self) {
   if @run_count == 0 or @rng.chance(0.05) { @change_limit() }
   @step()
+  if @rng.chance(0.1) { @confirm() }
 }
 
 fn busy_shop(factor_count: FactorCount, seed: u32) -> Shop {
@@ -174,12 +184,10 @@ fn Shop.check_verdicts(self) {
 fn is_like(found: Verdict, expected: Verdict) -> Bool {
   match (found, expected) {
     (:awaited, :awaited) => true
-    (:counted(a), :counted(b)) | (:held(a), :held(b)) => a.expected_result.is_near(
-      b.expected_result,
-      1e-9,
-    )
-      and a.uncertainty.is_near(b.uncertainty, 1e-9)
-      and a.surprise.is_near(b.surprise, 1e-9)
+    (:counted(a), :counted(b)) | (:held(a), :held(b)) | (:confirmed(a), :confirmed(b)) =>
+      a.expected_result.is_near(b.expected_result, 1e-9)
+        and a.uncertainty.is_near(b.uncertainty, 1e-9)
+        and a.surprise.is_near(b.surprise, 1e-9)
     else => false
   }
 }
@@ -219,7 +227,7 @@ test "a held result teaches nothing" (factor_count: FactorCount, seed: u32) {
 }
 
 // Loading sets the limit first, and applies each result in turn.
-test "the order of reports and limits leaves no trace" (factor_count: FactorCount, seed: u32) {
+test "the order of the calls leaves no trace" (factor_count: FactorCount, seed: u32) {
   var shop = busy_shop_with_limits(factor_count, seed)
   restored = Controller.from_json(shop.controller.to_json())
   expect restored.limit() == shop.model.limit and restored.events() == shop.controller.events()

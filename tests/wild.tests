@@ -51,6 +51,7 @@ fn Controller.status(self, job: Int, places: Size = 2) -> Text {
     :awaited => "awaited"
     :counted(comparison) => "counted {comparison.surprise.to_fixed(places)}"
     :held(comparison) => "held {comparison.surprise.to_fixed(places)}"
+    :confirmed(comparison) => "confirmed {comparison.surprise.to_fixed(places)}"
   }
 }
 
@@ -105,10 +106,33 @@ test "an earlier result has the later ones judged afresh" {
   expect shop.status(5) == "counted 2.31"
 }
 
-test "a held pilot leaves the need for one" {
+test "a held pilot leaves the need for one, until it's confirmed" {
   var shop = after_three_jobs()
   shop.plate(4, "C", "steel", 30.0, setting: 20)
   expect shop.status(4) == "held 6.57" and shop.advice("C", "steel") == "pilot at 41"
+
+  shop.confirm("job 4")
+  expect shop.status(4) == "confirmed 6.57" and shop.advice("C", "steel") == "ready at 10"
+  restored = Controller.from_json(shop.to_json())
+  expect restored.status(4) == "confirmed 6.57" and restored.advice("C", "steel") == "ready at 10"
+
+  shop.confirm("job 4")
+  shop.report("job 4", 30.0)
+  expect shop.to_json() == restored.to_json()
+
+  shop.withdraw("job 4")
+  shop.report("job 4", 30.0)
+  expect shop.status(4) == "held 6.57"
+}
+
+test "a result that's confirmed while it counts is never held later" {
+  var shop = after_three_jobs()
+  shop.plate(4, "C", "steel", none)
+  shop.plate(5, "C", "steel", 30.0)
+  shop.confirm("job 5")
+  expect shop.status(5) == "confirmed 2.31"
+  shop.report("job 4", 27.0)
+  expect shop.status(5) == "confirmed 21.04" and shop.held_runs().is_empty()
 }
 
 test "a surprise of exactly the limit counts, either way" {
