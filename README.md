@@ -31,6 +31,7 @@ fn main() {
     :ready(next) =>
       Console.print("use {next.setting}, ± {next.result_uncertainty.to_fixed(2)} in the result")
     :needs_pilot(guess) => Console.print("run a pilot at {guess.setting}")
+    :in_doubt(_, labels) => Console.print("check {labels[0].factor} {labels[0].name} first")
     :out_of_range(next) => Console.print("that would take a setting of {next.ideal_setting}")
   }
 }

@@ -1,16 +1,17 @@
-// The events in run order, and the verdicts and knowledge that they lead to.
+// The events in run order, and the verdicts, knowledge and doubts that they lead to.
 //
 // A result may arrive for any past run, and the events from there on are then applied again.
 // Snapshots let that start near the run. They thin out with age, so that n events need about
 // log2(n) of them, and a result that's k events late replays fewer than 3k. A new limit replays
 // them all.
 
+import ./doubts { Doubts }
 import ./knowledge { Event, Knowledge, still_fits, was_run }
 import ./process { Process }
 import ./verdicts { Verdict, judge, without_result }
 
 // What was known just before the event at this position.
-type Snapshot { position: Size, knowledge: Knowledge }
+type Snapshot { position: Size, knowledge: Knowledge, doubts: Doubts }
 
 pub type History {
   pub readonly process: Process,
@@ -20,6 +21,7 @@ pub type History {
   // One for each event. They're kept out of the snapshots, which mustn't grow with the history.
   pub readonly verdicts: List<Verdict?>,
   pub readonly knowledge: Knowledge,
+  pub readonly doubts: Doubts,
   snapshots: List<Snapshot>,
 }
   claim is_possible(@process, @events) and @verdicts.size == @events.size
@@ -94,6 +96,7 @@ pub fn History.new(take process: Process) -> History {
     limit: none,
     events: [],
     verdicts: [],
+    doubts: Doubts(),
     snapshots: [],
   }
 }
@@ -105,11 +108,17 @@ pub fn History.add(edit self, take event: Event) {
   claim identical(@limit, old @limit)
   claim if old event is :reset(label) { @knowledge.keeps_other_means(old @knowledge, label) }
 
-  @snapshots.push(Snapshot { position: @events.size, knowledge: copy @knowledge })
+  @snapshots.push(Snapshot {
+    position: @events.size,
+    knowledge: copy @knowledge,
+    doubts: copy @doubts,
+  })
+
   @events.push(event)
   (knowledge, verdict) = advance(@knowledge, @process, @limit, @events, @events.size - 1)
   @knowledge = knowledge
   @verdicts.push(verdict)
+  @doubts.update(@process, @events[@events.size - 1], verdict)
   @snapshots.retain(snapshot => is_worth_keeping(snapshot.position, @events.size))
 }
 
@@ -123,7 +132,7 @@ pub fn History.revise(edit self, position: Size, take event: Event) {
 
   @snapshots.retain(snapshot => snapshot.position <= position)
   @events[position] = event
-  @knowledge = replay(@process, @limit, @events, edit @verdicts, edit @snapshots)
+  (@knowledge, @doubts) = replay(@process, @limit, @events, edit @verdicts, edit @snapshots)
 }
 
 pub fn History.set_limit(edit self, limit: F64?) {
@@ -132,7 +141,7 @@ pub fn History.set_limit(edit self, limit: F64?) {
 
   @limit = limit
   @snapshots.clear()
-  @knowledge = replay(@process, @limit, @events, edit @verdicts, edit @snapshots)
+  (@knowledge, @doubts) = replay(@process, @limit, @events, edit @verdicts, edit @snapshots)
 }
 
 // Judges and applies the events from the last snapshot on, and returns what's known at the end.
@@ -142,12 +151,12 @@ fn replay(
   events: [Event],
   edit verdicts: [Verdict?],
   edit snapshots: List<Snapshot>,
-) -> Knowledge {
+) -> (Knowledge, Doubts) {
   proved require is_possible(process, events) and verdicts.size == events.size
 
-  var start = 0, knowledge = Knowledge(process)
+  var start = 0, knowledge = Knowledge(process), doubts = Doubts()
   if snapshots.pop() is some(snapshot) {
-    (start, knowledge) = (snapshot.position, snapshot.knowledge)
+    (start, knowledge, doubts) = (snapshot.position, snapshot.knowledge, snapshot.doubts)
   }
 
   for at in start..events.size {
@@ -155,13 +164,14 @@ fn replay(
     invariant follows_from(knowledge, process, limit, events[..at])
 
     if is_worth_keeping(at, events.size) {
-      snapshots.push(Snapshot { position: at, knowledge: copy knowledge })
+      snapshots.push(Snapshot { position: at, knowledge: copy knowledge, doubts: copy doubts })
     }
 
     (knowledge, verdicts[at]) = advance(knowledge, process, limit, events, at)
+    doubts.update(process, events[at], verdicts[at])
   }
 
-  knowledge
+  (knowledge, doubts)
 }
 
 // Judges the event at a position by what was known just before it, and applies it.

@@ -73,13 +73,16 @@ pub type Advice =
   | ready(Recommendation)
   // They don't, so this is only the best guess to try in a pilot run.
   | needs_pilot(Recommendation)
-  // They do, but the ideal setting is more than half a step outside the permitted ones.
+  // They do, but these of its labels may have shifted. They're in the order of the factors.
+  | in_doubt(Recommendation, List<Label>)
+  // They do, and no label is in doubt, but the ideal setting is more than half a step outside the
+  // permitted ones.
   | out_of_range(Recommendation)
 
 // Returns the recommendation, whether or not it's fit for production.
 pub fn Advice.best_guess(self) -> Recommendation {
   match self {
-    :ready(guess) | :needs_pilot(guess) | :out_of_range(guess) => guess
+    :ready(guess) | :needs_pilot(guess) | :in_doubt(guess, _) | :out_of_range(guess) => guess
   }
 }
 
@@ -206,8 +209,11 @@ pub fn Controller.recommend(self, labels: [Text], target: F64) -> Advice fails P
     result_uncertainty: (bias.variance + description.noise.powi(2)).sqrt(),
   }
 
+  doubted = @history.doubts.among(description, labels)
   if not @history.knowledge.determines(description, labels) {
     :needs_pilot(recommendation)
+  } else if not doubted.is_empty() {
+    :in_doubt(recommendation, doubted)
   } else if description.increments.can_reach(ideal_setting) {
     :ready(recommendation)
   } else {
@@ -347,6 +353,11 @@ pub fn Controller.labels(self) -> read Set<Label> {
   claim every label: Label { result.has(label) == was_run(@process(), @events(), label) }
 
   @history.knowledge.labels
+}
+
+// The labels whose last three results since their last reset are all held, in the same order.
+pub fn Controller.labels_in_doubt(self) -> List<Label> {
+  @labels().keys().filter(label => @history.doubts.has(label))
 }
 
 // The part of the error that's attributed to a label, or none if no run has had it.

@@ -19,6 +19,10 @@ fn start_job(edit controller: Controller, name: Str, tank: Str, metal: Str) {
   (kind, next) = match controller.recommend([tank, metal], 25.0) {
     :ready(next) => ("production", next)
     :needs_pilot(next) => ("pilot", next)
+    :in_doubt(_, labels) => {
+      suspects = labels.map(label => "{label.factor} {label.name}").join(" and ")
+      return Console.print("{name}: waits for a check of {suspects}")
+    }
     :out_of_range(_) => return Console.print("{name}: tank {tank} can't plate {metal} to 25")
   }
 

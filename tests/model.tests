@@ -115,6 +115,19 @@ pub fn Model.verdicts(self) -> List<Verdict> {
   verdicts
 }
 
+pub fn Model.is_in_doubt(self, factor: Int, label: Text, verdicts: [Verdict]) -> Bool {
+  latest = @latest.get((factor, label)) else return false
+  var results = List<Verdict>()
+  for at, job in @jobs {
+    usage = job.usages[factor]
+    if usage.label == label and usage.resets == latest.resets and job.measured is not none {
+      results.push(verdicts[at])
+    }
+  }
+
+  results.last_items(3).count(verdict => verdict is :held(_)) == 3
+}
+
 fn Model.jobs_that_count(self) -> List<Job> {
   // Judging every job is too slow for the largest shops, which have no limit.
   if @limit is none { return @jobs.filter(job => job.measured is not none) }

@@ -133,8 +133,27 @@ fn Shop.check_advice(self, labels: [Text]) {
   // The permitted settings go from -5.1 to 4.8.
   reachable = guess.ideal_setting.clamp(-5.1, 4.8)
   expect F64(guess.setting).is_near(reachable, 0.15 + 1e-9)
+  doubted = @labels_in_doubt(List.filled_by(labels.size, at => Label {
+    factor: all_factors[at].name,
+    name: labels[at],
+  }))
+
   expect advice is :needs_pilot(_)
+    or if doubted.is_empty() {
+      advice is not :in_doubt(_, _)
+    } else {
+      advice == :in_doubt(guess, doubted)
+    }
+
+  expect advice is :needs_pilot(_) | :in_doubt(_, _)
     or (advice is :ready(_)) == guess.ideal_setting.is_near(reachable, 0.15)
+}
+
+// Those of some labels that the model doubts.
+fn Shop.labels_in_doubt(self, labels: [Label]) -> List<Label> {
+  if @model.limit is none { return [] }
+  verdicts = @model.verdicts()
+  labels.filter(label => @model.is_in_doubt(factor_of(label), label.name, verdicts))
 }
 
 fn Shop.check_bias(self, label: Label) {
@@ -179,6 +198,7 @@ fn Shop.check_verdicts(self) {
   }
 
   expect @controller.held_runs() == held
+  expect @controller.labels_in_doubt() == @labels_in_doubt(@controller.labels().keys())
 }
 
 fn is_like(found: Verdict, expected: Verdict) -> Bool {
@@ -226,11 +246,29 @@ test "a held result teaches nothing" (factor_count: FactorCount, seed: u32) {
   }
 }
 
+// Under changing limits a day may pass with no doubt, so this keeps a low one, and counts them.
+test "doubts come and go as the model's do" {
+  var shop = Shop(each(1, 2, 4), each(1, 2, 3), labels_per_factor: 2), doubts = 0
+  shop.model.limit = 2.0
+  shop.controller.set_limit(2.0)
+  for _ in 0..150 {
+    shop.step()
+    if shop.rng.chance(0.1) { shop.confirm() }
+    shop.check_verdicts()
+    labels = shop.pick_labels()
+    shop.check_advice(labels)
+    doubts += Int(shop.controller.recommend(labels, 31.0) is :in_doubt(_, _))
+  }
+
+  expect 0 < doubts < 140
+}
+
 // Loading sets the limit first, and applies each result in turn.
 test "the order of the calls leaves no trace" (factor_count: FactorCount, seed: u32) {
   var shop = busy_shop_with_limits(factor_count, seed)
   restored = Controller.from_json(shop.controller.to_json())
   expect restored.limit() == shop.model.limit and restored.events() == shop.controller.events()
+  expect restored.labels_in_doubt() == shop.controller.labels_in_doubt()
   for run in 0..shop.run_count {
     expect restored.verdict("{run}") == shop.controller.verdict("{run}")
   }

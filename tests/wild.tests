@@ -1,6 +1,6 @@
 // Wild results and shifted labels, in the plating shop of the README's example.
 
-import offsets { Comparison, Controller, Factor, Increments, Process, Setting }
+import offsets { Comparison, Controller, Factor, Increments, Label, Process, Setting }
 
 const plating = Process {
   factors: [
@@ -41,6 +41,7 @@ fn Controller.advice(self, tank: Str, metal: Str, target: F64 = 25.0) -> Text {
   match advice {
     :ready(_) => "ready at {setting}"
     :needs_pilot(_) => "pilot at {setting}"
+    :in_doubt(_, labels) => "{labels.map(label => label.name).join(" and ")} in doubt at {setting}"
     :out_of_range(_) => "out of range at {setting}"
   }
 }
@@ -152,4 +153,92 @@ test "a controller starts with no limit, and takes one from 1 to 1e30" {
   shop.set_limit(limit)
   expect shop.set_limit(each(0.9999999999999999, 1.000000000000001e30)) fails :invalid_limit(_)
   expect shop.limit() == limit
+}
+
+const tank_a = Label { factor: "tank", name: "A" }
+
+fn after_tank_a_shifts() -> Controller {
+  var shop = after_three_jobs()
+  shop.plate(4, "A", "steel", 27.0)
+  shop.plate(5, "A", "brass", 29.0)
+  shop.plate(6, "A", "steel", none)
+  shop.plate(7, "B", "steel", 23.5)
+  shop.plate(8, "A", "brass", 29.1)
+  shop
+}
+
+test "three held results in a row put a label in doubt, until one among them counts" {
+  var shop = after_tank_a_shifts()
+  expect [4, 5, 6, 7, 8].map(job => shop.status(job))
+    == ["held 6.94", "held 6.96", "awaited", "counted -0.02", "held 7.51"]
+  expect shop.labels_in_doubt() == [tank_a]
+  expect shop.advice("A", "steel") == "A in doubt at 38"
+  expect shop.advice("A", "steel", target: 100.0) == "A in doubt at 60"
+  expect shop.advice("B", "brass") == "ready at 39"
+  expect shop.advice("A", "copper") == "pilot at 36.5"
+
+  shop.report("job 6", 26.0)
+  expect shop.verdict("job 6") is some(:counted(_)) and shop.labels_in_doubt().is_empty()
+  expect shop.advice("A", "steel") == "ready at 38"
+}
+
+test "a reset ends a doubt, and changes no verdict" {
+  var shop = after_tank_a_shifts()
+  shop.reset(tank_a)
+  expect shop.labels_in_doubt().is_empty() and shop.held_runs() == ["job 4", "job 5", "job 8"]
+  expect shop.advice("B", "brass") == "ready at 39" and shop.advice("A", "steel") == "pilot at 41"
+
+  shop.plate(9, "A", "steel", 26.0, setting: 38)
+  expect shop.status(9) == "counted 1.04"
+  expect shop.advice("A", "steel") == "ready at 36" and shop.advice("A", "brass") == "ready at 32"
+}
+
+test "a confirmed result ends a doubt" {
+  var shop = after_tank_a_shifts()
+  shop.confirm("job 4")
+  expect shop.status(5) == "held 6.82" and shop.status(8) == "held 7.37"
+  expect shop.labels_in_doubt().is_empty() and shop.advice("A", "steel") == "ready at 37"
+}
+
+test "a higher limit ends a doubt, and the lower one brings it back" {
+  var shop = after_tank_a_shifts()
+  shop.set_limit(10.0)
+  expect shop.held_runs().is_empty() and shop.status(8) == "counted 4.53"
+  expect shop.advice("A", "steel") == "ready at 37"
+
+  var restored = Controller.from_json(shop.to_json())
+  expect restored.limit() == 10.0
+  restored.set_limit(4.0)
+  expect restored.held_runs() == ["job 4", "job 5", "job 8"]
+  expect restored.labels_in_doubt() == [tank_a]
+}
+
+test "a refused confirmation or limit changes nothing" {
+  var shop = after_tank_a_shifts()
+  before = shop.to_json()
+  expect shop.confirm("job 6") fails :no_result("job 6")
+  expect shop.confirm("job 99") fails :unknown_run("job 99")
+  expect shop.set_limit(each(0.5, -4.0, F64.infinity(), F64.nan())) fails :invalid_limit(_)
+  expect shop.to_json() == before and shop.advice("A", "steel") == "A in doubt at 38"
+}
+
+test "advice names doubts by factor, and the list has them as the labels first appeared" {
+  var shop = after_three_jobs()
+  for job in 4..=6 { shop.plate(job, "B", "brass", 99.0) }
+  expect shop.advice("B", "brass") == "B and brass in doubt at 39"
+  for job in 7..=9 { shop.plate(job, "A", "brass", 99.0) }
+  expect shop.labels_in_doubt().map(label => label.name) == ["A", "brass", "B"]
+
+  // Brass could as well be what shifted, so servicing the tanks doesn't clear it.
+  shop.reset(tank_a)
+  shop.reset(Label { factor: "tank", name: "B" })
+  expect shop.labels_in_doubt().map(label => label.name) == ["brass"]
+}
+
+test "late results from before a reset put no doubt on the serviced label" {
+  var shop = after_three_jobs()
+  for job in 4..=6 { shop.plate(job, "A", "steel", none) }
+  shop.reset(tank_a)
+  for job in 4..=6 { shop.report("job {job}", 99.0) }
+  expect shop.labels_in_doubt().map(label => label.name) == ["steel"]
 }
