@@ -1,5 +1,5 @@
 // Times a controller on a simulated plant. Pass the number of runs, and of labels for each of its
-// three factors.
+// three factors, and optionally a limit.
 
 import offsets { Controller, Factor, Increments, Label, Process }
 import random
@@ -18,8 +18,9 @@ const plant = Process {
 }
 
 // Each result is reported after up to max_delay more runs, and one in a hundred never is.
-fn simulate_plant(run_count: Int, label_count: Int, max_delay: Int) -> Controller {
+fn simulate_plant(run_count: Int, label_count: Int, max_delay: Int, limit: F64?) -> Controller {
   var controller = Controller(plant), rng = random.new(1), due = Map<Int, List<Int>>()
+  controller.set_limit(limit)
   for run in 0..run_count {
     labels = plant.factors.map(_ => "{rng.below(label_count)}")
     controller.start_run("{run}", labels, controller.recommend(labels, 100.0).best_guess().setting)
@@ -40,23 +41,26 @@ fn simulate_plant(run_count: Int, label_count: Int, max_delay: Int) -> Controlle
 }
 
 fn main() -> u8 {
-  [run_count, label_count] = Env.args().map(arg => arg.to_int() else 0) else return usage()
-  if run_count < 1 or label_count < 1 { return usage() }
+  numbers = Env.args().map(arg => arg.to_int() else 0)
+  [run_count, label_count, ..] = numbers else return usage()
+  limit = numbers.get(2).map(number => F64(number))
+  if run_count < 1 or label_count < 1 or numbers.size > 3 { return usage() }
 
   for max_delay in [0, 50] {
     start = Clock.monotonic()
-    controller = simulate_plant(run_count, label_count, max_delay)
+    controller = simulate_plant(run_count, label_count, max_delay, limit)
     simulated = Clock.monotonic()
     restored = Controller.from_json(controller.to_json())
     Console.print("{restored.labels().size} labels, results up to {max_delay} runs late:")
     Console.print("  {(simulated - start) / run_count} for each run")
     Console.print("  {Clock.monotonic() - simulated} to save and load")
+    Console.print("  {restored.held_runs().size} results held")
   }
 
   0
 }
 
 fn usage() -> u8 {
-  Log.line("usage: bench RUNS LABELS_PER_FACTOR")
+  Log.line("usage: bench RUNS LABELS_PER_FACTOR [LIMIT]")
   2
 }

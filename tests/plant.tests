@@ -50,6 +50,36 @@ test "production stays on target, and misses by as much as the uncertainty says"
   expect root_mean_square(scores).is_near(1.0, 0.05)
 }
 
+// The typical miss of the runs that were ready, when one result in 500 is ten times too large.
+fn miss_despite_typos(limit: F64?, seed: u32) -> F64 {
+  var controller = Controller(plant), rng = random.new(seed), misses = List<F64>()
+  var machines = List.filled_by(5, _ => 3.0 * rng.normal())
+  materials = List.filled_by(8, _ => 3.0 * rng.normal())
+  controller.set_limit(limit)
+  for run in 0..3000 {
+    (machine, material) = (rng.below(5), rng.below(8))
+    labels: List<Text> = ["{machine}", "{material}"]
+    advice = controller.recommend(labels, 100.0)
+    setting = advice.best_guess().setting
+    machines[machine] += 0.1 * rng.normal()
+    bias = machines[machine] + materials[material]
+    measured = 20.0 + 2.0 * F64(setting) + bias + 0.5 * rng.normal()
+    if advice is :ready(_) { misses.push(measured - 100.0) }
+
+    controller.start_run("{run}", labels, setting)
+    controller.report("{run}", if run % 500 == 250 { 10.0 * measured } else { measured })
+  }
+
+  expect misses.size > 2700 and controller.labels_in_doubt().is_empty()
+  root_mean_square(misses)
+}
+
+test "with a limit, slipped decimal points leave production on target" {
+  seed: u32 = each(1, 2, 3)
+  expect miss_despite_typos(none, seed) > 5.0
+  expect miss_despite_typos(4.0, seed) < 0.62
+}
+
 fn root_mean_square(xs: [F64]) -> F64 { (xs.sum(x => x * x) / F64(xs.size)).sqrt() }
 
 // The results have no noise here, so any error beyond the assumed noise comes from rounding.
