@@ -6,7 +6,7 @@
 // them all.
 
 import ./doubts { Doubts }
-import ./knowledge { Event, Knowledge, still_fits, was_run }
+import ./knowledge { Event, Knowledge, Label, still_fits, was_run }
 import ./process { Process }
 import ./verdicts { Verdict, judge, without_result }
 
@@ -21,19 +21,23 @@ pub type History {
   // One for each event. They're kept out of the snapshots, which mustn't grow with the history.
   pub readonly verdicts: List<Verdict?>,
   pub readonly knowledge: Knowledge,
-  pub readonly doubts: Doubts,
+  doubts: Doubts,
   snapshots: List<Snapshot>,
 }
-  claim is_possible(@process, @events) and @verdicts.size == @events.size
+  claim @process.is_sound() and is_possible(@process, @events) and @verdicts.size == @events.size
   // However the events and the limit came to be as they are, they've been applied in order.
   claim follows_from(@knowledge, @process, @limit, @events)
+  claim has_tracked(@doubts, @process, @limit, @events)
   claim every at, verdict in @verdicts {
     identical(verdict, last_verdict(@process, @limit, @events[..at + 1]))
   }
-  claim every snapshot in @snapshots {
-    snapshot.position <= @events.size
-      and follows_from(snapshot.knowledge, @process, @limit, @events[..snapshot.position])
-  }
+  claim every snapshot in @snapshots { snapshot.fits(@process, @limit, @events) }
+
+spec fn Snapshot.fits(self, process: Process, limit: F64?, events: [Event]) -> Bool {
+  @position <= events.size
+    and follows_from(@knowledge, process, limit, events[..@position])
+    and has_tracked(@doubts, process, limit, events[..@position])
+}
 
 // A run has a label for each factor, and a label is only reset once it has been run.
 pub spec fn may_follow(process: Process, earlier: [Event], event: Event) -> Bool {
@@ -68,6 +72,7 @@ pub spec fn replayed(process: Process, events: [Event]) -> Knowledge {
 // The events, as if the results that are held had never been reported.
 pub spec fn counted(process: Process, limit: F64?, events: [Event]) -> [Event] {
   claim result.size == events.size
+  claim every at, event in events { are_alike(event, result[at]) }
 
   last = events.last() else return []
   earlier = counted(process, limit, events[..events.size - 1])
@@ -86,7 +91,57 @@ spec fn verdict_after(process: Process, limit: F64?, lessons: [Event], event: Ev
   if before.can_apply(process, event) { judge(before, process, limit, event) } else { none }
 }
 
+spec fn has_tracked(doubts: Doubts, process: Process, limit: F64?, events: [Event]) -> Bool {
+  opaque
+
+  every label: Label {
+    doubts.streak(label) == held_in_a_row(results_of(process, limit, events, label))
+  }
+}
+
+pub spec fn in_doubt_among(
+  process: Process,
+  limit: F64?,
+  events: [Event],
+  labels: [Label],
+) -> [Label] {
+  labels.filter(label => is_in_doubt(process, limit, events, label))
+}
+
+// Whether a label's last three results since its last reset are all held.
+pub spec fn is_in_doubt(process: Process, limit: F64?, events: [Event], label: Label) -> Bool {
+  results = results_of(process, limit, events, label)
+  results.size >= 3 and every at in results.size - 3..results.size { results[at] is :held(_) }
+}
+
+// The verdicts of a label's runs that were started since its last reset, and have a result.
+spec fn results_of(process: Process, limit: F64?, events: [Event], label: Label) -> [Verdict] {
+  claim result.size <= events.size
+  claim result.size == 0 or was_run(process, events, label)
+
+  last = events.last() else return []
+  if last == :reset(label) { return [] }
+  earlier = results_of(process, limit, events[..events.size - 1], label)
+  if last.runs(process, label)
+      and last_verdict(process, limit, events) is some(verdict)
+      and verdict is not :awaited {
+    earlier + [verdict]
+  } else {
+    earlier
+  }
+}
+
+spec fn held_in_a_row(results: [Verdict]) -> Int {
+  claim 0 <= result <= results.size
+  claim every at in results.size - result..results.size { results[at] is :held(_) }
+  claim result == results.size or results[results.size - result - 1] is not :held(_)
+
+  if results.last() is some(:held(_)) { held_in_a_row(results[..results.size - 1]) + 1 } else { 0 }
+}
+
 pub fn History.new(take process: Process) -> History {
+  proved require process.is_sound()
+
   claim identical(result.process, old process) and result.events.is_empty()
   claim result.limit is none
 
@@ -99,6 +154,18 @@ pub fn History.new(take process: Process) -> History {
     doubts: Doubts(),
     snapshots: [],
   }
+}
+
+// Those of some labels that are in doubt, in the same order.
+pub fn History.doubted(self, labels: [Label]) -> List<Label> {
+  claim result == in_doubt_among(@process, @limit, @events, labels)
+
+  proof filter_same(
+    labels,
+    label => @doubts.has(label),
+    label => is_in_doubt(@process, @limit, @events, label),
+  )
+  labels.filter(label => @doubts.has(label))
 }
 
 pub fn History.add(edit self, take event: Event) {
@@ -152,7 +219,20 @@ fn replay(
   edit verdicts: [Verdict?],
   edit snapshots: List<Snapshot>,
 ) -> (Knowledge, Doubts) {
-  proved require is_possible(process, events) and verdicts.size == events.size
+  proved require process.is_sound()
+    and is_possible(process, events)
+    and verdicts.size == events.size
+  proved require every snapshot in snapshots { snapshot.fits(process, limit, events) }
+  proved require every at in 0..(snapshots.last()?.position else 0) {
+    identical(verdicts[at], last_verdict(process, limit, events[..at + 1]))
+  }
+
+  claim follows_from(result.0, process, limit, events)
+  claim has_tracked(result.1, process, limit, events)
+  claim every snapshot in snapshots { snapshot.fits(process, limit, events) }
+  claim verdicts.size == events.size and every at, verdict in verdicts {
+    identical(verdict, last_verdict(process, limit, events[..at + 1]))
+  }
 
   var start = 0, knowledge = Knowledge(process), doubts = Doubts()
   if snapshots.pop() is some(snapshot) {
@@ -162,6 +242,11 @@ fn replay(
   for at in start..events.size {
     // The replay starts from a snapshot that the change had no part in.
     invariant follows_from(knowledge, process, limit, events[..at])
+    invariant has_tracked(doubts, process, limit, events[..at])
+    invariant every snapshot in snapshots { snapshot.fits(process, limit, events) }
+    invariant every earlier in 0..at {
+      identical(verdicts[earlier], last_verdict(process, limit, events[..earlier + 1]))
+    }
 
     if is_worth_keeping(at, events.size) {
       snapshots.push(Snapshot { position: at, knowledge: copy knowledge, doubts: copy doubts })
@@ -187,6 +272,7 @@ fn advance(
 
   claim follows_from(result.0, process, limit, events[..at + 1])
   claim identical(result.1, last_verdict(process, limit, events[..at + 1]))
+  claim if events[at] is :reset(label) { result.0.keeps_other_means(old before, label) }
 
   spec earlier = before
   verdict = judge(before, process, limit, events[at])
@@ -203,4 +289,23 @@ fn advance(
 // The rounder a position is in binary, the longer its snapshot lasts. This only affects speed.
 fn is_worth_keeping(position: Size, event_count: Size) -> Bool {
   position > 0 and event_count - position < 2 << position.trailing_zeros()
+}
+
+pub proof fn reset_keeps_doubts(
+  process: Process,
+  limit: F64?,
+  events: [Event],
+  reset: Label,
+  labels: [Label],
+) {
+  require not labels.has(reset)
+
+  claim in_doubt_among(process, limit, events + [:reset(reset)], labels)
+    == in_doubt_among(process, limit, events, labels)
+
+  filter_same(
+    labels,
+    label => is_in_doubt(process, limit, events + [:reset(reset)], label),
+    label => is_in_doubt(process, limit, events, label),
+  )
 }

@@ -6,6 +6,7 @@ pub module
 must only panic explicitly
 
 import json { Json }
+import ./doubts { labels_of }
 import ./estimator { Estimate }
 import ./history { History }
 import ./increments { in_units }
@@ -91,7 +92,7 @@ pub data Bias { estimate: F64, uncertainty: F64 }
 
 // Controls one setting of one process. The positions say where each run is among the events.
 pub type Controller { history: History, positions: Map<Text, Size> }
-  claim @history.process.is_sound()
+  claim @history.process.is_sound() and is_usable_limit(@history.limit)
   claim every event in @history.events { has_usable_result(event) }
   claim every name, position in @positions {
     position < @history.events.size and @history.events[position] is :run(run) and run.name == name
@@ -103,7 +104,9 @@ pub type Controller { history: History, positions: Map<Text, Size> }
 pub fn Controller.new(take description: Process) -> Controller fails Problem {
   claim succeeds == (old description).is_sound()
   claim if succeeds {
-    identical(result.process(), old description) and result.events().is_empty()
+    identical(result.process(), old description)
+      and result.events().is_empty()
+      and result.limit() is none
   }
 
   if description.flaw() is some(flaw) { fail :invalid_process(flaw) }
@@ -146,6 +149,10 @@ pub fn Controller.limit(self) -> F64? { @history.limit }
 // Holds each result whose surprise, either way, is more than the limit. With none, every result
 // counts. The whole history is judged again, as if the limit had always been there.
 pub fn Controller.set_limit(edit self, limit: F64?) fails Problem {
+  claim succeeds == is_usable_limit(limit)
+  claim if succeeds { identical(@limit(), limit) } else { identical(self, old self) }
+  claim identical(@process(), (old self).process()) and identical(@events(), (old self).events())
+
   if limit is some(most) and not (1.0 <= most <= 1e30) { fail :invalid_limit(most) }
   if limit != @limit() { @history.set_limit(limit) }
 }
@@ -181,9 +188,19 @@ pub fn Controller.recommend(self, labels: [Text], target: F64) -> Advice fails P
       and identical(guess.expected_result, @process().unbiased_result(F64(guess.setting)) + mean)
   }
 
-  // A pilot is asked for exactly when the measured runs don't determine the combination.
+  // A pilot is asked for exactly when the results that count don't determine the combination.
   claim if succeeds {
-    (result is :needs_pilot(_)) == not determine(@process(), @labels(), @events(), labels)
+    (result is :needs_pilot(_)) == not determine(@process(), @labels(), @counted_events(), labels)
+  }
+
+  // Otherwise, the advice is in doubt exactly when one of its labels is, and names just those.
+  claim if succeeds and result is not :needs_pilot(_) {
+    doubted = @in_doubt_among(labels_of(@process(), labels))
+    if result is :in_doubt(_, named) {
+      named == doubted and named.size > 0
+    } else {
+      doubted.size == 0
+    }
   }
 
   // A label that has never been run is never sent straight to production.
@@ -209,7 +226,7 @@ pub fn Controller.recommend(self, labels: [Text], target: F64) -> Advice fails P
     result_uncertainty: (bias.variance + description.noise.powi(2)).sqrt(),
   }
 
-  doubted = @history.doubts.among(description, labels)
+  doubted = @history.doubted(labels_of(description, labels))
   if not @history.knowledge.determines(description, labels) {
     :needs_pilot(recommendation)
   } else if not doubted.is_empty() {
@@ -321,14 +338,43 @@ pub fn Controller.reset(edit self, label: Label) fails Problem {
   // If a misspelled name were accepted, the real machine would keep its old bias unnoticed.
   if not @labels().has(label) { fail :unknown_label(label) }
   @history.add(:reset(label))
+  prove identical(@counted_events(), (old self).counted_events() + [:reset(label)])
+  prove every labels: List<Text> {
+    if is_among(@process(), labels, label) {
+      not determine(@process(), @labels(), @counted_events(), labels)
+    }
+  } by {
+    inference.by_last_event(
+      @process(),
+      @labels(),
+      @counted_events(),
+      inference.run_sum(@process(), @labels(), labels),
+    )
+  }
+
+  prove every labels: List<Text> {
+    if labels.size == @process().factors.size and not is_among(@process(), labels, label) {
+      @in_doubt_among(labels_of(@process(), labels))
+        == (old self).in_doubt_among(labels_of(@process(), labels))
+    }
+  } by {
+    history.reset_keeps_doubts(
+      @process(),
+      @limit(),
+      (old self).events(),
+      label,
+      labels_of(@process(), labels),
+    )
+  }
+
   prove every labels: List<Text> {
     if labels.size == @process().factors.size and not is_among(@process(), labels, label) {
       identical(
         @history.knowledge.next_mean(@process(), labels),
         (old self).history.knowledge.next_mean(@process(), labels),
       )
-        and determine(@process(), @labels(), @events(), labels)
-          == determine(@process(), @labels(), (old self).events(), labels)
+        and determine(@process(), @labels(), @counted_events(), labels)
+          == determine(@process(), @labels(), (old self).counted_events(), labels)
     }
   } by {
     knowledge.keeps_next_mean(
@@ -342,7 +388,7 @@ pub fn Controller.reset(edit self, label: Label) fails Problem {
     inference.by_last_event(
       @process(),
       @labels(),
-      @events(),
+      @counted_events(),
       inference.run_sum(@process(), @labels(), labels),
     )
   }
@@ -357,7 +403,9 @@ pub fn Controller.labels(self) -> read Set<Label> {
 
 // The labels whose last three results since their last reset are all held, in the same order.
 pub fn Controller.labels_in_doubt(self) -> List<Label> {
-  @labels().keys().filter(label => @history.doubts.has(label))
+  claim result == @in_doubt_among(@labels().keys())
+
+  @history.doubted(@labels().keys())
 }
 
 // The part of the error that's attributed to a label, or none if no run has had it.
@@ -393,9 +441,10 @@ pub fn Controller.to_json(self) -> Text {
 pub fn Controller.from_json(text: [u8]) -> Controller fails Problem {
   claim every written: Saved {
     if json.spells(text, written) {
-      succeeds == can_restore(written.process, written.events)
+      succeeds == can_restore(written.process, written.limit, written.events)
         and if succeeds {
           identical(result.process(), written.process)
+            and identical(result.limit(), written.limit)
             and identical(result.events(), written.events)
         }
     }
@@ -407,15 +456,18 @@ pub fn Controller.from_json(text: [u8]) -> Controller fails Problem {
 
 fn restore(take description: Process, limit: F64?, take events: List<Event>) -> Controller
     fails Problem {
-  claim succeeds == can_restore(old description, old events)
+  claim succeeds == can_restore(old description, limit, old events)
   claim if succeeds {
-    identical(result.process(), old description) and identical(result.events(), old events)
+    identical(result.process(), old description)
+      and identical(result.limit(), limit)
+      and identical(result.events(), old events)
   }
 
   var controller = Controller(description)
   controller.set_limit(limit)
   for at, event in take events {
     invariant identical(controller.process(), old description)
+    invariant identical(controller.limit(), limit)
     invariant identical(controller.events(), (old events)[..at])
 
     match take event {
@@ -457,8 +509,19 @@ fn Controller.check_labels(self, labels: [Text]) fails Problem {
 
 // These definitions are only for the claims above.
 
+// The runs and resets, as if the results that are held had never been reported.
+pub spec fn Controller.counted_events(self) -> [Event] {
+  history.counted(@process(), @limit(), @events())
+}
+
+pub spec fn Controller.in_doubt_among(self, labels: [Label]) -> [Label] {
+  history.in_doubt_among(@process(), @limit(), @events(), labels)
+}
+
 spec fn Controller.has_added(self, before: Controller, event: Event) -> Bool {
-  identical(@process(), before.process()) and identical(@events(), before.events() + [event])
+  identical(@process(), before.process())
+    and identical(@limit(), before.limit())
+    and identical(@events(), before.events() + [event])
 }
 
 // The named run has this result, and no other event has changed or moved.
@@ -470,6 +533,7 @@ spec fn Controller.has_set_result(
   is_confirmed: Bool,
 ) -> Bool {
   identical(@process(), before.process())
+    and identical(@limit(), before.limit())
     and @events().size == before.events().size
     and every at, event in before.events() {
       if event is :run(run) and run.name == name {
@@ -484,6 +548,8 @@ spec fn Advice.is_same_but_for_uncertainty(self, other: Advice) -> Bool {
   (a, b) = (@best_guess(), other.best_guess())
   (self is :ready(_)) == (other is :ready(_))
     and (self is :needs_pilot(_)) == (other is :needs_pilot(_))
+    and (self is :out_of_range(_)) == (other is :out_of_range(_))
+    and (if self is :in_doubt(_, labels) { other is :in_doubt(_, others) and labels == others })
     and a.setting == b.setting
     and identical(a.ideal_setting, b.ideal_setting)
     and identical(a.expected_result, b.expected_result)
@@ -495,9 +561,14 @@ spec fn has_usable_result(event: Event) -> Bool {
   }
 }
 
-// Whether some calls could have led to these events.
-spec fn can_restore(description: Process, events: [Event]) -> Bool {
+spec fn is_usable_limit(limit: F64?) -> Bool {
+  if limit is some(most) { 1.0 <= most <= 1e30 }
+}
+
+// Whether some calls could have led to this limit and these events.
+spec fn can_restore(description: Process, limit: F64?, events: [Event]) -> Bool {
   description.is_sound()
+    and is_usable_limit(limit)
     and history.is_possible(description, events)
     and every at, event in events {
       has_usable_result(event) and every earlier in 0..at {

@@ -21,14 +21,14 @@ pub proof fn no_hidden_bias_skips_a_pilot(
   target: F64,
   shift: Shift,
 ) {
-  require is_hidden(controller.process(), controller.events(), shift)
+  require is_hidden(controller.process(), controller.counted_events(), shift)
 
   claim if controller.recommend(labels, target) returns advice and advice is not :needs_pilot(_) {
-    total_shift(controller.process(), labels, controller.events().size, shift) == 0
+    total_shift(controller.process(), labels, controller.counted_events().size, shift) == 0
   }
 
   process = controller.process()
-  events = controller.events()
+  events = controller.counted_events()
   order = controller.labels()
   if determine(process, order, events, labels)
       and every at in 0..process.factors.size { order.has(label_at(process, labels, at)) } {
@@ -64,9 +64,9 @@ pub proof fn an_unmeasured_label_needs_a_pilot(
   since: Size,
 ) {
   require is_among(controller.process(), labels, label)
-  require since == 0 or controller.events().get(since - 1) == :reset(label)
-  require every at in since..controller.events().size {
-    not (controller.events()[at] is :run(run)
+  require since == 0 or controller.counted_events().get(since - 1) == :reset(label)
+  require every at in since..controller.counted_events().size {
+    not (controller.counted_events()[at] is :run(run)
       and run.measured is not none
       and is_among(controller.process(), run.labels, label))
   }
@@ -74,7 +74,7 @@ pub proof fn an_unmeasured_label_needs_a_pilot(
   claim if controller.recommend(labels, target) returns advice { advice is :needs_pilot(_) }
 
   process = controller.process()
-  events = controller.events()
+  events = controller.counted_events()
 
   // Shifting just this label would be hidden, and would change this combination.
   if labels.size == process.factors.size {
@@ -91,17 +91,18 @@ pub proof fn a_measured_combination_needs_no_pilot(
   target: F64,
   position: Size,
 ) {
-  require controller.events().get(position) is some(:run(run))
+  require controller.counted_events().get(position) is some(:run(run))
     and run.labels == labels
     and run.measured is not none
-  require every at in position..controller.events().size {
-    not (controller.events()[at] is :reset(label) and is_among(controller.process(), labels, label))
+  require every at in position..controller.counted_events().size {
+    not (controller.counted_events()[at] is :reset(label)
+      and is_among(controller.process(), labels, label))
   }
 
   claim if controller.recommend(labels, target) returns advice { advice is not :needs_pilot(_) }
 
   process = controller.process()
-  events = controller.events()
+  events = controller.counted_events()
   order = controller.labels()
 
   prove every at in position..events.size {

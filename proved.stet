@@ -11,14 +11,20 @@ import ./offsets { Controller }
 import ./process { Process }
 import ./sums { Mix, Sum, mixed }
 
-// Nothing but the process and the events in run order affects the advice.
+pub spec fn have_same_record(a: Controller, b: Controller) -> Bool {
+  identical(a.process(), b.process())
+    and identical(a.limit(), b.limit())
+    and identical(a.events(), b.events())
+}
+
+// Nothing but the process, the limit and the events in run order affects the advice.
 pub proof fn same_events_give_the_same_advice(
   a: Controller,
   b: Controller,
   labels: [Text],
   target: F64,
 ) {
-  require identical(a.process(), b.process()), identical(a.events(), b.events())
+  require have_same_record(a, b)
 
   claim if a.recommend(labels, target) returns advice {
     identical(b.recommend(labels, target), advice)
@@ -35,10 +41,7 @@ pub fn report_in_both_orders(
 ) -> (Controller, Controller) {
   require a != b
 
-  claim if succeeds {
-    identical(result.0.process(), result.1.process())
-      and identical(result.0.events(), result.1.events())
-  }
+  claim if succeeds { have_same_record(result.0, result.1) }
 
   var forward = copy controller, backward = copy controller
   forward.report(a, x)
@@ -48,12 +51,9 @@ pub fn report_in_both_orders(
   (forward, backward)
 }
 
-// Loading never refuses what was saved. It gives the same process and events, and so the same
-// advice.
+// Loading never refuses what was saved. It gives the same record, and so the same advice.
 pub fn save_and_load(controller: Controller) -> Controller {
-  claim succeeds
-    and identical(result.process(), controller.process())
-    and identical(result.events(), controller.events())
+  claim succeeds and have_same_record(result, controller)
 
   Controller.from_json(controller.to_json())
 }
