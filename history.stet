@@ -5,10 +5,12 @@
 // log2(n) of them, and a result that's k events late replays fewer than 3k. A new limit replays
 // them all.
 
+part proofs/history
+
 import ./doubts { Doubts }
 import ./knowledge { Event, Knowledge, Label, still_fits, was_run }
 import ./process { Process }
-import ./verdicts { Verdict, judge, without_result }
+import ./verdicts { Verdict, judge, suits, without_result }
 
 // What was known just before the event at this position.
 type Snapshot { position: Size, knowledge: Knowledge, doubts: Doubts }
@@ -31,6 +33,7 @@ pub type History {
   claim every at, verdict in @verdicts {
     identical(verdict, last_verdict(@process, @limit, @events[..at + 1]))
   }
+  claim every at, verdict in @verdicts { suits(verdict, @events[at], @limit) }
   claim every snapshot in @snapshots { snapshot.fits(@process, @limit, @events) }
 
 spec fn Snapshot.fits(self, process: Process, limit: F64?, events: [Event]) -> Bool {
@@ -117,6 +120,7 @@ pub spec fn is_in_doubt(process: Process, limit: F64?, events: [Event], label: L
 // The verdicts of a label's runs that were started since its last reset, and have a result.
 spec fn results_of(process: Process, limit: F64?, events: [Event], label: Label) -> [Verdict] {
   claim result.size <= events.size
+  claim limit is not none or every verdict in result { verdict is not :held(_) }
   claim result.size == 0 or was_run(process, events, label)
 
   last = events.last() else return []
@@ -225,6 +229,7 @@ fn replay(
   proved require every snapshot in snapshots { snapshot.fits(process, limit, events) }
   proved require every at in 0..(snapshots.last()?.position else 0) {
     identical(verdicts[at], last_verdict(process, limit, events[..at + 1]))
+      and suits(verdicts[at], events[at], limit)
   }
 
   claim follows_from(result.0, process, limit, events)
@@ -232,6 +237,7 @@ fn replay(
   claim every snapshot in snapshots { snapshot.fits(process, limit, events) }
   claim verdicts.size == events.size and every at, verdict in verdicts {
     identical(verdict, last_verdict(process, limit, events[..at + 1]))
+      and suits(verdict, events[at], limit)
   }
 
   var start = 0, knowledge = Knowledge(process), doubts = Doubts()
@@ -246,6 +252,7 @@ fn replay(
     invariant every snapshot in snapshots { snapshot.fits(process, limit, events) }
     invariant every earlier in 0..at {
       identical(verdicts[earlier], last_verdict(process, limit, events[..earlier + 1]))
+        and suits(verdicts[earlier], events[earlier], limit)
     }
 
     if is_worth_keeping(at, events.size) {
@@ -272,6 +279,7 @@ fn advance(
 
   claim follows_from(result.0, process, limit, events[..at + 1])
   claim identical(result.1, last_verdict(process, limit, events[..at + 1]))
+  claim suits(result.1, events[at], limit)
   claim if events[at] is :reset(label) { result.0.keeps_other_means(old before, label) }
 
   spec earlier = before
@@ -289,23 +297,4 @@ fn advance(
 // The rounder a position is in binary, the longer its snapshot lasts. This only affects speed.
 fn is_worth_keeping(position: Size, event_count: Size) -> Bool {
   position > 0 and event_count - position < 2 << position.trailing_zeros()
-}
-
-pub proof fn reset_keeps_doubts(
-  process: Process,
-  limit: F64?,
-  events: [Event],
-  reset: Label,
-  labels: [Label],
-) {
-  require not labels.has(reset)
-
-  claim in_doubt_among(process, limit, events + [:reset(reset)], labels)
-    == in_doubt_among(process, limit, events, labels)
-
-  filter_same(
-    labels,
-    label => is_in_doubt(process, limit, events + [:reset(reset)], label),
-    label => is_in_doubt(process, limit, events, label),
-  )
 }

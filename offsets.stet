@@ -13,7 +13,7 @@ import ./increments { in_units }
 import ./inference { determine }
 import ./knowledge { is_among, was_run }
 import ./process { is_usable }
-import ./verdicts
+import ./verdicts { suits }
 
 pub type Process = process.Process
 pub type Factor = process.Factor
@@ -131,13 +131,29 @@ pub fn Controller.run(self, name: Str) -> read Run? {
 
 // What became of a run's result, and how surprising it was, or none if there's no such run.
 pub fn Controller.verdict(self, name: Str) -> Verdict? {
+  claim if @run(name) is some(run) { suits(result, :run(run), @limit()) } else { result is none }
+
+  // It's judged in its run's place, by the events up to there.
+  claim if @positions.get(name) is some(at) {
+    identical(result, history.last_verdict(@process(), @limit(), @events()[..at + 1]))
+  }
+
   @history.verdicts[try @positions.get(name)]
 }
 
 // The names of the runs whose results are held, in run order.
 pub fn Controller.held_runs(self) -> List<Text> {
+  claim every name: Text { result.has(name) == (@verdict(name) is some(:held(_))) }
+
   var names = List<Text>()
   for at, event in @history.events {
+    invariant every name: Text {
+      names.has(name)
+        == (@positions.get(name) is some(position)
+          and position < at
+          and @history.verdicts[position] is some(:held(_)))
+    }
+
     if event is :run(run) and @history.verdicts[at] is some(:held(_)) { names.push(run.name) }
   }
 
@@ -312,6 +328,9 @@ pub fn Controller.reset(edit self, label: Label) fails Problem {
 
   // Nor is the common bias's.
   claim identical(@common_bias().estimate, (old self).common_bias().estimate)
+
+  // Nor is any run's verdict.
+  claim every name: Text { identical(@verdict(name), (old self).verdict(name)) }
 
   // Nor is the advice for a combination without this label, apart from its uncertainties.
   claim every labels: List<Text> {

@@ -1,12 +1,13 @@
 // Laws about several calls. This file is only here for its proofs, and users can't import it.
 
-part pilots, proofs/pilots
+part held, pilots, proofs/pilots
 
 import ./history
+import ./increments { Setting }
 import ./inference {
   by_last_event, determine, determine_sum, label_at, run_slots, run_sum, slot_in,
 }
-import ./knowledge { Event, Label, is_among }
+import ./knowledge { Event, Label, Run, is_among }
 import ./offsets { Controller }
 import ./process { Process }
 import ./sums { Mix, Sum, mixed }
@@ -31,6 +32,14 @@ pub proof fn same_events_give_the_same_advice(
   }
 }
 
+// Nor does anything else affect a verdict or a doubt.
+pub proof fn same_events_give_the_same_verdicts(a: Controller, b: Controller, name: Str) {
+  require have_same_record(a, b)
+
+  claim identical(a.verdict(name), b.verdict(name))
+  claim a.labels_in_doubt() == b.labels_in_doubt()
+}
+
 // Swapping two reports leads to the same events, and any order can be reached by such swaps.
 pub fn report_in_both_orders(
   controller: Controller,
@@ -48,6 +57,37 @@ pub fn report_in_both_orders(
   forward.report(b, y)
   backward.report(b, y)
   backward.report(a, x)
+  (forward, backward)
+}
+
+pub type Call =
+  | start_run(name: Text, labels: List<Text>, setting: Setting)
+  | report(name: Text, measured: F64)
+  | confirm(name: Text)
+  | reset(Label)
+  | set_limit(F64?)
+
+fn make(edit controller: Controller, call: Call) {
+  match call {
+    :start_run(name, labels, setting) => controller.start_run(name, labels, setting)
+    :report(name, measured) => controller.report(name, measured)
+    :confirm(name) => controller.confirm(name)
+    :reset(label) => controller.reset(label)
+    :set_limit(limit) => controller.set_limit(limit)
+  }
+}
+
+// A confirmation or a new limit can be swapped with any of these calls, apart from another limit.
+pub fn call_in_both_orders(controller: Controller, a: Call, b: Call) -> (Controller, Controller) {
+  require a is :confirm(_) or (a is :set_limit(_) and b is not :set_limit(_))
+
+  claim if succeeds { have_same_record(result.0, result.1) }
+
+  var forward = copy controller, backward = copy controller
+  make(edit forward, a)
+  make(edit forward, b)
+  make(edit backward, b)
+  make(edit backward, a)
   (forward, backward)
 }
 

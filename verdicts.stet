@@ -33,6 +33,8 @@ pub fn Verdict.comparison(self) -> Comparison? {
 pub fn judge(before: Knowledge, process: Process, limit: F64?, event: Event) -> Verdict? {
   proved require before.can_apply(process, event)
 
+  claim suits(result, event, limit)
+
   :run(run) = event else return none
   measured = run.measured else return :awaited
   comparison = compare(before, process, run, measured)
@@ -53,4 +55,15 @@ fn compare(before: Knowledge, process: Process, run: Run, measured: F64) -> Comp
   expected_result = process.unbiased_result(F64(run.setting)) + bias.mean
   uncertainty = (bias.variance + process.noise.powi(2)).sqrt()
   Comparison { expected_result, uncertainty, surprise: (measured - expected_result) / uncertainty }
+}
+
+// Whether this is the right kind of verdict for an event, given what was expected of it.
+pub spec fn suits(verdict: Verdict?, event: Event, limit: F64?) -> Bool {
+  :run(run) = event else return verdict is none
+  measured = run.measured else return verdict is some(:awaited)
+  Comparison { expected_result, uncertainty, surprise } = verdict?.comparison() else return false
+  is_wild = limit is some(most) and (surprise > most or surprise < -most)
+  identical(surprise, (measured - expected_result) / uncertainty)
+    and (verdict is some(:confirmed(_))) == run.is_confirmed
+    and (verdict is some(:held(_))) == (is_wild and not run.is_confirmed)
 }

@@ -1,0 +1,39 @@
+// What a reset does to doubts, and what the verdicts do to the events that count.
+
+part of history
+
+pub proof fn reset_keeps_doubts(
+  process: Process,
+  limit: F64?,
+  events: [Event],
+  reset: Label,
+  labels: [Label],
+) {
+  require not labels.has(reset)
+
+  claim in_doubt_among(process, limit, events + [:reset(reset)], labels)
+    == in_doubt_among(process, limit, events, labels)
+
+  filter_same(
+    labels,
+    label => is_in_doubt(process, limit, events + [:reset(reset)], label),
+    label => is_in_doubt(process, limit, events, label),
+  )
+}
+
+// The events that count are the same, but for the results whose verdicts say that they're held.
+pub proof fn counted_by_verdicts(process: Process, limit: F64?, events: [Event]) {
+  decreases events.size
+
+  claim every at, event in events {
+    is_held = last_verdict(process, limit, events[..at + 1]) is some(:held(_))
+    identical(
+      counted(process, limit, events)[at],
+      if is_held { without_result(event) } else { event },
+    )
+  }
+
+  if events.size > 0 {
+    counted_by_verdicts(process, limit, events[..events.size - 1])
+  }
+}
