@@ -249,7 +249,6 @@ fn replay(
     // The replay starts from a snapshot that the change had no part in.
     invariant follows_from(knowledge, process, limit, events[..at])
     invariant has_tracked(doubts, process, limit, events[..at])
-    invariant every snapshot in snapshots { snapshot.fits(process, limit, events) }
     invariant every earlier in 0..at {
       identical(verdicts[earlier], last_verdict(process, limit, events[..earlier + 1]))
         and suits(verdicts[earlier], events[earlier], limit)

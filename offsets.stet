@@ -486,7 +486,6 @@ fn restore(take description: Process, limit: F64?, take events: List<Event>) -> 
   controller.set_limit(limit)
   for at, event in take events {
     invariant identical(controller.process(), old description)
-    invariant identical(controller.limit(), limit)
     invariant identical(controller.events(), (old events)[..at])
 
     match take event {

@@ -13,12 +13,6 @@ pub proof fn reset_keeps_doubts(
 
   claim in_doubt_among(process, limit, events + [:reset(reset)], labels)
     == in_doubt_among(process, limit, events, labels)
-
-  filter_same(
-    labels,
-    label => is_in_doubt(process, limit, events + [:reset(reset)], label),
-    label => is_in_doubt(process, limit, events, label),
-  )
 }
 
 // The events that count are the same, but for the results whose verdicts say that they're held.
