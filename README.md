@@ -1,5 +1,5 @@
 # offsets
-Run to run control for a shop where many kinds of job share many machines. You label each run with its factors, and report its setting and, whenever it comes, its result. The package separates the error into a bias for each label, and recommends the next setting with its uncertainty, even for a combination that was never run. If past runs can't determine a combination, it asks for a pilot run.
+Run to run control for a shop where many kinds of job share many machines. You label each run with its factors, and report its setting and, whenever it comes, its result. The package separates the error into a bias for each label, and recommends the next setting with its uncertainty, even for a combination that was never run. If past runs can't determine a combination, it asks for a pilot run. With a limit, it also holds back wild results, and says when a label may have shifted.
 
 Add it to a Stet program with `stet add PATH/TO/THIS/FOLDER shop/offsets`.
 
@@ -59,28 +59,60 @@ Spreads, drifts, noise and uncertainties are standard deviations, and the uncert
 ## Calls
 | Call | What it does |
 |-|-|
-| `recommend(labels, target)` | Returns `:ready`, `:needs_pilot` or `:out_of_range`, each with a setting, the result to expect and their uncertainties. Labels are in the order of the factors. |
+| `recommend(labels, target)` | Returns the first of `:needs_pilot`, `:in_doubt`, `:out_of_range` and `:ready` that applies, each with a setting, the result to expect and their uncertainties. Labels are in the order of the factors. |
 | `start_run(name, labels, setting)` | Records the next run, with the setting that was really used. |
 | `report(name, measured)` | Reports a result, however late. A run that's never measured holds nothing up. |
-| `withdraw(name)` | Takes back a wrong result, so that it can be reported again. |
+| `withdraw(name)` | Takes back a wrong result, so that it can be reported again. That drops its confirmation too. |
+| `set_limit(limit)`, `limit()` | Set and show how surprising a result may be and still count. It's from 1 to 1e30, or `none`, as it is at first. |
+| `verdict(name)` | Says whether a run's result is `:awaited`, `:counted`, `:held` or `:confirmed`. The last three have the expected result, its uncertainty and the surprise. It's `none` for an unknown run. |
+| `confirm(name)` | Makes a reported result count, however surprising it is. |
+| `held_runs()`, `labels_in_doubt()` | List the held runs in run order, and the labels in doubt in the order that they first appeared. |
 | `reset(Label { factor, name })` | Forgets one label's bias, as after maintenance. Runs that were already started count as before the reset. |
 | `labels()`, `bias(label)`, `common_bias()` | Show how the error is attributed. Runs only determine the differences within a factor, so a single bias stays less certain than a combination. |
 | `run(name)`, `events()`, `process()` | Show what has been recorded. |
-| `to_json()`, `Controller.from_json(text)` | Save and load everything, including runs that await results. |
+| `to_json()`, `Controller.from_json(text)` | Save and load everything, including the limit, the confirmations and runs that await results. A file from before there were limits loads with none. |
 
 A mistaken call fails with a `Problem`, such as an unknown run or the wrong number of labels.
 
+## Wild results and shifted labels
+A result's *surprise* is the result minus the expected one, divided by the uncertainty of that, including noise. It's judged in its run's place, by the earlier results that count. If the surprise, either way, is more than the limit, the result is *held*: it stays on record, but teaches nothing. Later results are judged afresh whenever an earlier one arrives, is withdrawn or is confirmed, so a verdict can change.
+
+### Choosing a limit
+Start with `controller.set_limit(4.0)`. If the process is described well and its noise is normal, this is how often a good result is held:
+
+| Limit | 2 | 3 | 4 | 5 |
+|-|-|-|-|-|
+| One result in about | 22 | 370 | 16,000 | 1,700,000 |
+
+A higher limit lets larger mistakes through: up to the limit times the run's uncertainty. The limit applies to the whole history, so you can try one, look at `held_runs()`, and change it again with nothing lost. If many good results are held, `noise`, a `drift` or a `spread` is probably too small. With a `noise` of a third of the real scatter, a limit of 4 holds about one result in five.
+
+### When a result is held
+Reporting it still succeeds, so look at `verdict(name)` afterwards, or at `held_runs()`. Then check the record, or measure again.
+- **If it's wrong,** `withdraw` it and `report` the right one. If there's no right one to be had, leave it held, or withdraw it so that it can't count later or add to a doubt.
+- **If it's right,** and later runs should learn from it, `confirm` it. A held pilot leaves its combination in need of a pilot until you do, or until another one counts.
+- **If it disagrees with a pilot,** check the pilot too. Little is known before a pilot, so a wrong one can count, and the good results after it are then held. Withdraw the pilot's result, and they're judged again.
+
+### When a label is in doubt
+A label is in doubt while the last three results of its runs since its last reset are all held. Advice for a combination with it is then `:in_doubt`, unless it needs a pilot. That has the usual recommendation, which knows nothing of the held results, and the labels in doubt. Nothing is reset or confirmed for you, so look at the held runs' surprises.
+- **If the label has really shifted,** as when the surprises are alike, `reset` it and run the pilot that's then asked for. The held results stay held, and the other labels keep their estimates.
+- **If the results are wrong,** withdraw or correct them.
+- **Don't confirm a result to deal with a shift.** That can end the doubt, but it only moves the estimates part of the way, and puts some of the shift on the run's other labels.
+
+A held result counts against all its run's labels. If steel's last three runs were all in a tank that shifted, steel is in doubt too, and resetting the tank doesn't clear it. Its next result that counts does, such as the tank's pilot with steel.
+
 ## What's proved
-These hold for calls that return, and rely on the claims of Stet's own libraries. They're stated in offsets.stet, proved.stet and pilots.stet.
-- **Run order.** After every call, what the controller knows is exactly what applying its runs and resets in order would give. A report changes only its own run, and swapping two runs' reports changes no advice.
-- **Pilots.** A pilot is asked for exactly when the combination isn't a linear combination of the measured runs, where a label that's reset has a new bias from then on (inference.stet). That holds for any number of factors, labels and runs. So:
-  - If the biases could be off in a way that no measured run would show, that can't affect a combination that gets no pilot. This leaves out drift, which only widens the uncertainty. A drifting machine stays `:ready` however many runs it has had since its last result, so check `result_uncertainty` too.
-  - A label needs a pilot if it's new, if none of its runs has a result, or if no run that started after its last reset has one.
-  - A combination that has been measured needs no pilot, until one of its own labels is reset or the result is withdrawn.
-- **Resets.** A reset removes no run or result. It leaves the estimates of the common bias and of every other label exactly as they were. A combination without that label keeps its flag, its setting, its ideal setting and its expected result. That the uncertainties are kept is only tested.
-- **Settings.** A recommended setting is always a permitted one. No other is nearer to the ideal setting, and the lower of two that tie wins. Advice that needs no pilot is `:out_of_range` exactly when no permitted setting is within half a step of the ideal one. Both rules go by the ideal setting rounded to nine places. Rounding one that's too large for a `Setting` is only tested.
-- **Saving.** Loading never refuses what `to_json` wrote, and gives back the same process and events, and so the same advice.
-- **Refusals.** A refused `start_run`, `report`, `withdraw` or `reset` changes nothing. The claims also say exactly when those, `recommend` and creating a controller are refused.
+These hold for calls that return, and rely on the claims of Stet's own libraries. They're stated in offsets.stet, proved.stet, held.stet and pilots.stet.
+- **Run order.** After every call, what the controller knows is exactly what judging and applying its runs and resets in order would give. Verdicts, doubts and advice depend on nothing but the process, the limit and that record. A report or a confirmation changes only its own run's record. If both orders are accepted, it makes no difference to swap two runs' reports, or to swap a confirmation or a new limit with a report, a confirmation, a reset or the start of a run.
+- **Held results.** A result is held exactly when there's a limit, its surprise either way is more than that, and it isn't confirmed. Every estimate, uncertainty, setting and pilot flag is exactly what a controller with no limit gives, if it was never told the held results. `held_runs()` has just the held runs. That the expected result and the uncertainty behind a surprise are right is only tested.
+- **Doubts.** `labels_in_doubt()` has just the labels whose last three results since their last reset are all held. A combination with one of them is never `:ready`. Unless it needs a pilot, it's `:in_doubt`, and names just those labels, in the order of the factors. With no limit, nothing is held or in doubt.
+- **Pilots.** Here a run is measured if it has a result that counts. A pilot is asked for exactly when the combination isn't a linear combination of the measured runs, where a label that's reset has a new bias from then on (inference.stet). That holds for any number of factors, labels and runs. So:
+  - If the biases could be off in a way that no measured run would show, that can't affect a combination that gets no pilot. This leaves out drift, which only widens the uncertainty. A drifting machine needs no pilot however many runs it has had since its last result, so check `result_uncertainty` too.
+  - A label needs a pilot if it's new, if none of its runs is measured, or if no run that started after its last reset is.
+  - A combination that has been measured needs no pilot, until one of its own labels is reset, or the result is withdrawn or comes to be held.
+- **Resets.** A reset removes no run or result, and changes no verdict. It leaves the estimates of the common bias and of every other label exactly as they were. A combination without that label keeps its flag, its labels in doubt, its setting, its ideal setting and its expected result. That the uncertainties are kept is only tested.
+- **Settings.** A recommended setting is always a permitted one. No other is nearer to the ideal setting, and the lower of two that tie wins. Advice that needs no pilot and isn't in doubt is `:out_of_range` exactly when no permitted setting is within half a step of the ideal one. Both rules go by the ideal setting rounded to nine places. Rounding one that's too large for a `Setting` is only tested.
+- **Saving.** Loading never refuses what `to_json` wrote, and gives back the same process, limit, events and confirmations, and so the same verdicts, doubts and advice.
+- **Refusals.** A refused `start_run`, `report`, `confirm`, `withdraw`, `reset` or `set_limit` changes nothing. The claims also say exactly when those, `recommend` and creating a controller are refused.
 - **Labels.** `labels()` has just the labels that were run, and `bias` has an answer for just those.
 - **Panics.** No index in this package is out of range, and none of its integer arithmetic on settings overflows. It has two panics of its own, which are listed next.
 
@@ -93,20 +125,24 @@ The proofs don't rule out running out of memory, filling a list or a map, or a p
 ## What's only tested
 Nothing is proved about whether the Kalman filter's numbers are the right ones.
 - The estimates and uncertainties that `recommend`, `bias` and `common_bias` give, against a model that solves for all the runs at once. The histories are random, with late, withdrawn and missing results and resets. Most are small, and nine have over 200 runs and 16 to 40 labels for each factor. The flags are compared with the model's too.
+- The expected results, uncertainties and surprises in the verdicts, against the same model, with wild results, confirmations and limits. The doubts are compared with the model's too.
+- The order of `held_runs()`, and that labels are listed in the order that they first appeared.
 - That the estimates still agree with that model when the spreads are hundreds of millions of times the noise, including the guess for a pilot.
 - That a reset keeps the other uncertainties, to within a millionth of their size, with spreads of up to 1e9 times the noise. They're rounded anew, so their last digits may change.
-- That a simulated plant stays on target, and misses by as much as the uncertainty says.
+- That a simulated plant stays on target, and misses by as much as the uncertainty says. With a slipped decimal point in one result of 500, its typical miss is over 5, and under 0.62 with a limit of 4.
 - That the most extreme processes that are accepted still give sound answers, and that the wildest results leave every number finite.
 - That a file is refused if it's cut short or has a misspelled field. There's no checksum, so a changed number that's still valid is accepted.
 
 ## Size and speed
-The whole history is kept, at about 600 bytes a run at the peak of a save and load, and loading applies it all again. A result takes time in proportion to the square of the number of labels, and a late one also repeats the runs since its own, and up to twice as many before it. bench/main.stet measured these times for recommending, starting and reporting one run, with three factors:
+The whole history is kept, at about 650 bytes a run at the peak of a save and load, and loading applies it all again. A result takes time in proportion to the square of the number of labels, and a late one also repeats the runs since its own, and up to twice as many before it. bench/main.stet measured these times for recommending, starting and reporting one run, with three factors:
 
 | Labels in all | Runs | Prompt results | Up to 50 runs late | Saving and loading |
 |-:|-:|-:|-:|-:|
 | 30 | 1,000,000 | 0.01 ms | 0.06 ms | 5 s |
 | 300 | 20,000 | 0.14 ms | 1.2 ms | 1.8 s |
 | 1,000 | 3,000 | 1.8 ms | 13 ms | 3.3 s |
+
+A limit makes little difference to those times. Changing it applies the whole history again, and confirming or withdrawing a result repeats the runs since then, like a late report. Either took up to about 2 s with the million runs above. `held_runs()` looks at every run, and took 10 to 40 ms there.
 
 A spread or a drift of over about 1,000 times the noise needs more digits, and takes about twice as long. Three things are much slower:
 - **A large backlog.** Starting 20,000 runs with 30 labels, and only then reporting them all, took two minutes. To import old records, report each result right after starting its run, which took 0.1 s.
