@@ -12,6 +12,8 @@ None.
 6. A call that's refused changes nothing.
 7. A held result teaches nothing. Every estimate, uncertainty and pilot flag is what I'd get, with no limit, had the held results never been reported.
 8. I'm never told that a combination is ready while one of its labels is in doubt.
+9. An accepted sheet gives me exactly the record, verdicts, doubts and advice that I'd get by reporting its entries one by one.
+10. A sheet never replaces a result that's on record, and never drops a confirmation.
 
 ## Other rules
 Advice:
@@ -30,6 +32,10 @@ Runs and results:
 - Reporting the same result again does nothing, and so does withdrawing from a run that has none. A different result is refused until the first is withdrawn, even if the first is held.
 - Resetting a label that no run has had is refused, since it's probably misspelled.
 - Names of runs, factors and labels are compared exactly, including case and spaces. A run's name can't be used twice.
+
+Sheets:
+- A refused sheet reports nothing, not even the entries before the one that I'm told of.
+- A sheet that gives an awaited run two different results is refused at the later entry, as already reported, though neither is then on record.
 
 Held results and doubts:
 - A result is held when its surprise, either way, is more than the limit. Exactly the limit counts, and a pilot's result is judged like any other.
