@@ -206,6 +206,21 @@ pub fn History.revise(edit self, position: Size, take event: Event) {
   (@knowledge, @doubts) = replay(@process, @limit, @events, edit @verdicts, edit @snapshots)
 }
 
+// Gives results to the runs at some positions, and replays just once, from the earliest of them.
+pub fn History.set_results(edit self, results: Map<Size, F64>) {
+  proved require every position, _ in results { @events.get(position) is some(:run(_)) }
+
+  if results.is_empty() { return }
+  var earliest = @events.size
+  for position, measured in results {
+    if edit @events[position] is :run(run) { run.measured = measured }
+    earliest = min(earliest, position)
+  }
+
+  @snapshots.retain(snapshot => snapshot.position <= earliest)
+  (@knowledge, @doubts) = replay(@process, @limit, @events, edit @verdicts, edit @snapshots)
+}
+
 pub fn History.set_limit(edit self, limit: F64?) {
   claim identical(@limit, limit)
   claim identical(@events, old @events) and identical(@process, old @process)

@@ -56,6 +56,16 @@ Problem is Shown {
   }
 }
 
+// One line of a sheet of results: a run's name, and what was measured.
+pub data Entry { name: Text, measured: F64 }
+
+// Why a sheet was refused: the place of its first bad entry, counting from 1, and the problem.
+pub data RefusedEntry { place: Int, problem: Problem }
+
+RefusedEntry is Shown {
+  fn text(self) -> Text { "entry {@place} of the sheet: {@problem}" }
+}
+
 // The uncertainties are standard deviations.
 pub data Recommendation {
   // The permitted setting that's nearest to the ideal one.
@@ -278,11 +288,13 @@ pub fn Controller.report(edit self, name: Str, measured: F64) fails Problem {
     identical(self, old self)
   }
 
-  if not is_usable(measured) { fail :unusable_number(measured) }
-  earlier = (@run(name) else fail :unknown_run(name)).measured
-  if earlier == measured { return }
-  if earlier is not none { fail :already_reported(name) }
-  @set_result(name, measured, is_confirmed: false)
+  if @is_new_result(name, measured) { @set_result(name, measured, is_confirmed: false) }
+}
+
+// Reports each entry, from first to last, as `report` would, but judges the history again only
+// once. If an entry is refused, none is reported.
+pub fn Controller.report_sheet(edit self, sheet: [Entry]) fails RefusedEntry {
+  @history.set_results(@new_results(sheet))
 }
 
 // Makes a run's result count, however surprising it is or later becomes.
@@ -510,6 +522,32 @@ fn Controller.add_run(edit self, take run: Run) fails Problem {
   if run.is_confirmed and run.measured is none { fail :no_result(run.name) }
   @positions[run.name] = @history.events.size
   @history.add(:run(run))
+}
+
+// Checks a whole sheet, and returns the results that aren't on record, by their runs' positions.
+fn Controller.new_results(self, sheet: [Entry]) -> Map<Size, F64> fails RefusedEntry {
+  var results = Map<Size, F64>()
+  for at, entry in sheet {
+    is_new = @is_new_result(entry.name, entry.measured, pending: results) catch problem {
+      fail RefusedEntry { place: at + 1, problem }
+    }
+
+    if is_new { results[@positions[entry.name]] = entry.measured }
+  }
+
+  results
+}
+
+// The rules for reporting a result. Those that are pending, earlier in the same sheet, are treated
+// as if they were on record.
+fn Controller.is_new_result(self, name: Str, measured: F64, pending: Map<Size, F64> = Map()) -> Bool
+    fails Problem {
+  if not is_usable(measured) { fail :unusable_number(measured) }
+  position = @positions.get(name) else fail :unknown_run(name)
+  :run(run) = @history.events[position] else never
+  earlier = run.measured else pending.get(position) else return true
+  if earlier != measured { fail :already_reported(name) }
+  false
 }
 
 fn Controller.set_result(edit self, name: Str, measured: F64?, is_confirmed: Bool) {

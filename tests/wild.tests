@@ -1,6 +1,8 @@
-// Wild results and shifted labels, in the plating shop of the README's example.
+// Wild results, shifted labels and sheets of results, in the plating shop of the README's example.
 
-import offsets { Comparison, Controller, Factor, Increments, Label, Process, Setting }
+import offsets {
+  Comparison, Controller, Entry, Factor, Increments, Label, Process, RefusedEntry, Setting,
+}
 
 const plating = Process {
   factors: [
@@ -241,4 +243,118 @@ test "late results from before a reset put no doubt on the serviced label" {
   shop.reset(tank_a)
   for job in 4..=6 { shop.report("job {job}", 99.0) }
   expect shop.labels_in_doubt().map(label => label.name) == ["steel"]
+}
+
+fn sheet(results: [(Int, F64)]) -> List<Entry> {
+  results.map(((job, measured)) => Entry { name: "job {job}", measured })
+}
+
+const first_sheet = sheet([(3, 23.5), (1, 26.0), (2, 28.0)])
+
+fn awaiting_three_jobs() -> Controller {
+  var shop = Controller(plating)
+  shop.set_limit(4.0)
+  shop.plate(1, "A", "steel", none)
+  shop.plate(2, "A", "brass", none)
+  shop.plate(3, "B", "steel", none)
+  shop
+}
+
+fn after_first_sheet() -> Controller {
+  var shop = awaiting_three_jobs()
+  shop.report_sheet(first_sheet)
+  shop
+}
+
+test "a sheet may be empty, out of run order, or sent again" {
+  var shop = awaiting_three_jobs()
+  shop.report_sheet([])
+  for job in 1..=3 { expect shop.status(job) == "awaited" }
+
+  shop.report_sheet(first_sheet)
+  for job in 1..=3 { expect shop.verdict("job {job}") is some(:counted(_)) }
+  expect shop.recommend(["B", "brass"], 25.0) is :ready(next)
+    and next.setting == 39
+    and next.result_uncertainty.to_fixed(2) == "0.20"
+
+  before = shop.to_json()
+  shop.report_sheet(first_sheet)
+  expect shop.to_json() == before and before == after_three_jobs().to_json()
+}
+
+test "a sheet may repeat a result" {
+  var shop = awaiting_three_jobs()
+  shop.report_sheet(sheet([(1, 26.0), (3, 23.5), (1, 26.0)]))
+  expect shop.status(2) == "awaited"
+  expect shop.advice("A", "steel") == "ready at 38" and shop.advice("B", "brass") == "pilot at 43"
+}
+
+test "of two zeros with different signs, the first stays on record" {
+  var shop = awaiting_three_jobs()
+  zero = each(0.0, -0.0)
+  shop.report("job 2", zero)
+  shop.report_sheet(sheet([(1, zero), (1, -zero), (2, -zero)]))
+  expect shop.run("job {each(1, 2)}")?.measured?.bits() == zero.bits()
+}
+
+test "a wild result in a sheet is accepted and held" {
+  var shop = after_first_sheet()
+  shop.plate(4, "A", "steel", none)
+  shop.plate(5, "B", "steel", none)
+  shop.report_sheet(sheet([(4, 260.0), (5, 23.6)]))
+  expect shop.status(4, places: 1) == "held 1623.5" and shop.status(5) == "counted 0.68"
+  expect shop.advice("A", "steel") == "ready at 38"
+}
+
+test "a sheet has later results judged afresh, and keeps a confirmation" {
+  var shop = after_first_sheet()
+  shop.plate(4, "C", "steel", none)
+  shop.plate(5, "C", "steel", 30.0)
+  shop.report_sheet(sheet([(4, 27.0)]))
+  expect shop.status(5) == "held 21.04" and shop.advice("C", "steel") == "ready at 36"
+
+  shop.confirm("job 5")
+  shop.report_sheet(sheet([(5, 30.0), (4, 27.0)]))
+  expect shop.status(5) == "confirmed 21.04" and shop.advice("C", "steel") == "ready at 33"
+}
+
+test "a sheet can put a label in doubt" {
+  var shop = after_first_sheet()
+  shop.plate(4, "A", "steel", none)
+  for job in 5..=6 { shop.plate(job, "A", "brass", none) }
+  shop.report_sheet(sheet([(6, 29.1), (4, 27.0), (5, 29.0)]))
+  if each(false, true) { shop = Controller.from_json(shop.to_json()) }
+
+  expect [4, 5, 6].map(job => shop.status(job)) == ["held 6.94", "held 6.96", "held 7.58"]
+  expect shop.labels_in_doubt() == [tank_a]
+  expect shop.advice("A", "steel") == "A in doubt at 38"
+  expect shop.advice("B", "brass") == "ready at 39"
+}
+
+test "a sheet is refused for its first bad entry, with a single report's problem" {
+  var shop = after_first_sheet()
+  expect shop.report_sheet(sheet([(99, 25.0), (1, F64.nan())])) fails RefusedEntry {
+    place: 1,
+    problem: :unknown_run("job 99"),
+  }
+
+  expect shop.report_sheet(sheet([(each(1, 99), F64.nan())])) fails RefusedEntry {
+    place: 1,
+    problem: :unusable_number(_),
+  }
+
+  expect shop.report_sheet(sheet([(2, 28.5)])) fails RefusedEntry {
+    place: 1,
+    problem: :already_reported("job 2"),
+  }
+}
+
+test "a sheet that contradicts itself reports nothing, and its message says where and why" {
+  var shop = awaiting_three_jobs(), message = ""
+  shop.report_sheet(sheet([(1, 26.0), (1, 26.0), (3, 23.5), (1, 26.5), (99, 25.0)])) catch refusal {
+    message = "{refusal}"
+  }
+
+  expect message == "entry 4 of the sheet: run job 1 already has a different result"
+  expect shop.to_json() == awaiting_three_jobs().to_json() and shop.status(1) == "awaited"
 }
