@@ -42,6 +42,10 @@ test "there are few snapshots, and always one that's near enough" {
   for size in 1..=300 {
     history.add(event_at(size - 1, none))
     if size % 3 == 0 { history.revise(size / 2, event_at(size / 2, 1.0)) }
+    if size % 7 == 5 {
+      history.set_results(Map.of_pairs([(size - 1, 2.0), (size / 14 * 7, 3.0)]))
+    }
+
     expect history.snapshots.size <= size.bit_width()
     for position in 0..size {
       start = history.snapshots.last_where(each => each.position <= position)?.position else 0

@@ -38,6 +38,11 @@ pub fn Model.set_result(edit self, job: Int, measured: F64?) {
   @jobs[job].is_confirmed = false
 }
 
+// A job that has a result keeps it, and its confirmation.
+pub fn Model.report(edit self, job: Int, measured: F64) {
+  if @jobs[job].measured is none { @set_result(job, measured) }
+}
+
 // Returns false if the job has no result.
 pub fn Model.confirm(edit self, job: Int) -> Bool {
   @jobs[job].is_confirmed = @jobs[job].measured is not none

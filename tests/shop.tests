@@ -1,6 +1,8 @@
 // Random days in a shop, in which the package has to agree with the model and keep its rules.
 
-import offsets { Bias, Controller, Factor, Increments, Label, Process, Setting, Verdict }
+import offsets {
+  Bias, Controller, Entry, Factor, Increments, Label, Process, RefusedEntry, Setting, Verdict,
+}
 import random
 import ./model { Model }
 
@@ -276,6 +278,73 @@ test "the order of the calls leaves no trace" (factor_count: FactorCount, seed: 
   for _ in 0..10 {
     labels = shop.pick_labels()
     expect restored.recommend(labels, 31.0) == shop.controller.recommend(labels, 31.0)
+  }
+}
+
+// Most entries are new or repeat their run's result, and a few would be refused.
+fn Shop.pick_sheet(edit self) -> List<Entry> {
+  results = List.filled_by(@run_count, run => {
+    @controller.run("{run}")?.measured else (30.0 + 5.0 * @rng.normal())
+  })
+
+  size = @rng.below(10)
+  List.filled_by(size, _ => {
+    run = @rng.below(@run_count)
+    Entry {
+      name: if @rng.chance(0.02) { "unknown" } else { "{run}" },
+      measured: match @rng.below(40) {
+        0 => F64.infinity()
+        1 | 2 => 300.0
+        else => results[run]
+      },
+    }
+  })
+}
+
+// Returns false if the sheet is refused.
+fn Shop.check_sheet(edit self, sheet: [Entry]) -> Bool {
+  before = copy @controller
+  var singly = copy @controller
+  for at, entry in sheet {
+    singly.report(entry.name, entry.measured) catch expected {
+      expect @controller.report_sheet(sheet) fails RefusedEntry { place, problem }
+        and place == at + 1
+        and problem == expected
+      @check_same_as(before)
+      return false
+    }
+  }
+
+  @controller.report_sheet(sheet)
+  @check_same_as(singly)
+  for entry in sheet {
+    @model.report(entry.name.to_int() else panic("no such run"), entry.measured)
+  }
+
+  true
+}
+
+fn Shop.check_same_as(edit self, other: Controller) {
+  expect @controller.to_json() == other.to_json()
+  expect @controller.labels_in_doubt() == other.labels_in_doubt()
+  for run in 0..@run_count {
+    expect @controller.verdict("{run}") == other.verdict("{run}")
+  }
+
+  labels = @pick_labels()
+  expect @controller.recommend(labels, 31.0) == other.recommend(labels, 31.0)
+}
+
+test "a sheet is like its entries one by one" (factor_count: FactorCount, seed: u32) {
+  var shop = Shop(factor_count, seed), accepted = 0
+  while accepted < 10 {
+    for _ in 0..2 { shop.step_with_limits() }
+    for _ in 0..2 { shop.start_run() }
+    sheet = shop.pick_sheet()
+    accepted += Int(shop.check_sheet(sheet))
+    shop.check_verdicts()
+    labels = shop.pick_labels()
+    shop.check_advice(labels)
   }
 }
 
