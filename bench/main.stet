@@ -1,7 +1,7 @@
 // Times a controller on a simulated plant. Pass the number of runs, and of labels for each of its
 // three factors, and optionally a limit.
 
-import offsets { Controller, Factor, Increments, Label, Process }
+import offsets { Controller, Entry, Factor, Increments, Label, Process }
 import random
 
 const plant = Process {
@@ -40,6 +40,60 @@ fn simulate_plant(run_count: Int, label_count: Int, max_delay: Int, limit: F64?)
   controller
 }
 
+// Starts some runs, and returns their results in a random order.
+fn start_runs(
+  edit controller: Controller,
+  count: Int,
+  label_count: Int,
+  edit rng: random.Rng,
+) -> List<Entry> {
+  var sheet = List<Entry>()
+  for _ in 0..count {
+    name = "{controller.events().size}"
+    controller.start_run(name, plant.factors.map(_ => "{rng.below(label_count)}"), 100)
+    sheet.push(Entry { name, measured: 100.0 + plant.noise * rng.normal() })
+  }
+
+  rng.shuffle(edit sheet)
+  sheet
+}
+
+// Reports the whole history as one sheet, and then some short sheets of new runs.
+fn time_sheets(run_count: Int, label_count: Int, limit: F64?) {
+  var controller = Controller(plant), rng = random.new(1)
+  controller.set_limit(limit)
+  backlog = start_runs(edit controller, run_count, label_count, edit rng)
+  Console.print("sheets:")
+  Console.print("  {timed(() => controller.report_sheet(backlog))} for the whole history")
+  text = controller.to_json()
+  Console.print("  {timed(() => { _ = Controller.from_json(text) })} to load it")
+
+  rounds = 200
+  for size in [1, 10] {
+    var together = 0s, singly = 0s
+    for round in 0..2 * rounds {
+      sheet = start_runs(edit controller, size, label_count, edit rng)
+
+      // A replay's cost depends on its position in binary, so simply taking turns would be unfair.
+      if round.count_ones() % 2 == 0 {
+        together += timed(() => controller.report_sheet(sheet))
+      } else {
+        singly += timed(() => {
+          for entry in sheet { controller.report(entry.name, entry.measured) }
+        })
+      }
+    }
+
+    Console.print("  {together / rounds} for the last {size}, and {singly / rounds} one by one")
+  }
+}
+
+fn timed<E>(work: fn() fails E) -> Duration fails E {
+  start = Clock.monotonic()
+  work()
+  Clock.monotonic() - start
+}
+
 fn main() -> u8 {
   numbers = Env.args().map(arg => arg.to_int() else 0)
   [run_count, label_count, ..] = numbers else return usage()
@@ -57,6 +111,7 @@ fn main() -> u8 {
     Console.print("  {restored.held_runs().size} results held")
   }
 
+  time_sheets(run_count, label_count, limit)
   0
 }
 
