@@ -8,7 +8,7 @@
 part proofs/history
 
 import ./doubts { Doubts }
-import ./knowledge { Event, Knowledge, Label, still_fits, was_run }
+import ./knowledge { Event, Knowledge, Label, Run, still_fits, was_run }
 import ./process { Process }
 import ./verdicts { Verdict, judge, suits, without_result }
 
@@ -56,6 +56,11 @@ pub spec fn is_possible(process: Process, events: [Event]) -> Bool {
 
 pub spec fn are_alike(a: Event, b: Event) -> Bool {
   identical(a, b) or (a is :run(x) and b is :run(y) and identical(x.labels, y.labels))
+}
+
+// With no result to give, the event stays as it is.
+pub spec fn with_result(event: Event, measured: F64?) -> Event {
+  if event is :run(run) and measured is not none { :run(Run { ..run, measured }) } else { event }
 }
 
 spec fn follows_from(knowledge: Knowledge, process: Process, limit: F64?, events: [Event]) -> Bool {
@@ -210,13 +215,16 @@ pub fn History.revise(edit self, position: Size, take event: Event) {
 pub fn History.set_results(edit self, results: Map<Size, F64>) {
   proved require every position, _ in results { @events.get(position) is some(:run(_)) }
 
-  if results.is_empty() { return }
-  var earliest = @events.size
-  for position, measured in results {
-    if edit @events[position] is :run(run) { run.measured = measured }
-    earliest = min(earliest, position)
+  claim identical(@process, old @process) and identical(@limit, old @limit)
+  claim @events.size == (old @events).size and every at, event in old @events {
+    identical(@events[at], with_result(event, results.get(at)))
   }
 
+  if results.is_empty() { return }
+  spec before = @events
+  earliest = write_results(edit @events, results)
+  proof alike_is_possible(@process, before, @events)
+  prove every at in 0..=earliest { identical(@events[..at], before[..at]) }
   @snapshots.retain(snapshot => snapshot.position <= earliest)
   (@knowledge, @doubts) = replay(@process, @limit, @events, edit @verdicts, edit @snapshots)
 }
@@ -228,6 +236,28 @@ pub fn History.set_limit(edit self, limit: F64?) {
   @limit = limit
   @snapshots.clear()
   (@knowledge, @doubts) = replay(@process, @limit, @events, edit @verdicts, edit @snapshots)
+}
+
+// Returns the earliest of the positions.
+fn write_results(edit events: [Event], results: Map<Size, F64>) -> Size {
+  proved require every position, _ in results { position < events.size }
+
+  claim every at, event in old events { identical(events[at], with_result(event, results.get(at))) }
+  claim result <= events.size and every at in 0..result { not results.has(at) }
+
+  var earliest = events.size
+  for position, measured in results {
+    invariant every at, event in old events {
+      identical(events[at], if _rest.has(at) { event } else { with_result(event, results.get(at)) })
+    }
+
+    invariant every at in 0..earliest { _rest.has(at) or not results.has(at) }
+
+    if edit events[position] is :run(run) { run.measured = measured }
+    earliest = min(earliest, position)
+  }
+
+  earliest
 }
 
 // Judges and applies the events from the last snapshot on, and returns what's known at the end.

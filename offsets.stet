@@ -294,6 +294,21 @@ pub fn Controller.report(edit self, name: Str, measured: F64) fails Problem {
 // Reports each entry, from first to last, as `report` would, but judges the history again only
 // once. If an entry is refused, none is reported.
 pub fn Controller.report_sheet(edit self, sheet: [Entry]) fails RefusedEntry {
+  claim succeeds == (old self).accepts(sheet, sheet.size)
+  claim if fails refusal { (old self).is_first_refusal(sheet, refusal) }
+  claim if succeeds {
+    @has_reported(old self, sheet, sheet.size)
+  } else {
+    identical(self, old self)
+  }
+
+  // A result that's on record is never replaced, and no confirmation is dropped.
+  claim every name: Text {
+    if (old self).run(name) is some(run) and (run.measured is not none or run.is_confirmed) {
+      @run(name) is some(kept) and identical(kept, run)
+    }
+  }
+
   @history.set_results(@new_results(sheet))
 }
 
@@ -526,8 +541,14 @@ fn Controller.add_run(edit self, take run: Run) fails Problem {
 
 // Checks a whole sheet, and returns the results that aren't on record, by their runs' positions.
 fn Controller.new_results(self, sheet: [Entry]) -> Map<Size, F64> fails RefusedEntry {
+  claim succeeds == @accepts(sheet, sheet.size)
+  claim if fails refusal { @is_first_refusal(sheet, refusal) }
+  claim if succeeds { @are_new_results(result, sheet, sheet.size) }
+
   var results = Map<Size, F64>()
   for at, entry in sheet {
+    invariant @accepts(sheet, at) and @are_new_results(results, sheet, at)
+
     is_new = @is_new_result(entry.name, entry.measured, pending: results) catch problem {
       fail RefusedEntry { place: at + 1, problem }
     }
@@ -596,6 +617,69 @@ spec fn Controller.has_set_result(
         identical(@events()[at], :run(Run { ..run, measured, is_confirmed }))
       } else {
         identical(@events()[at], event)
+      }
+    }
+}
+
+// The result that a run has after a sheet's first few entries, which is the first that it's given.
+spec fn result_after(run: Run, sheet: [Entry], count: Int) -> F64? {
+  claim run.measured is none or identical(result, run.measured)
+
+  if count <= 0 or count > sheet.size { return run.measured }
+  earlier = result_after(run, sheet, count - 1)
+  if earlier is none and sheet[count - 1].name == run.name {
+    sheet[count - 1].measured
+  } else {
+    earlier
+  }
+}
+
+// What's wrong with an entry, once those before it have been reported.
+spec fn Controller.problem_at(self, sheet: [Entry], at: Int) -> Problem? {
+  Entry { name, measured } = try sheet.get(at)
+  if not is_usable(measured) { return :unusable_number(measured) }
+  run = @run(name) else return :unknown_run(name)
+  earlier = try result_after(run, sheet, at)
+  if earlier == measured { none } else { :already_reported(name) }
+}
+
+pub spec fn Controller.accepts(self, sheet: [Entry], count: Int) -> Bool {
+  every at in 0..count { @problem_at(sheet, at) is none }
+}
+
+pub spec fn Controller.is_first_refusal(self, sheet: [Entry], refusal: RefusedEntry) -> Bool {
+  @accepts(sheet, refusal.place - 1)
+    and @problem_at(sheet, refusal.place - 1) is some(problem)
+    and identical(problem, refusal.problem)
+}
+
+// The runs have the results of a sheet's first few entries, and nothing else has changed or moved.
+pub spec fn Controller.has_reported(self, before: Controller, sheet: [Entry], count: Int) -> Bool {
+  identical(@process(), before.process())
+    and identical(@limit(), before.limit())
+    and @events().size == before.events().size
+    and every at, event in before.events() {
+      if event is :run(run) {
+        identical(@events()[at], :run(Run { ..run, measured: result_after(run, sheet, count) }))
+      } else {
+        identical(@events()[at], event)
+      }
+    }
+}
+
+spec fn Controller.are_new_results(
+  self,
+  results: Map<Size, F64>,
+  sheet: [Entry],
+  count: Int,
+) -> Bool {
+  (every at, measured in results { @events().get(at) is some(:run(_)) and is_usable(measured) })
+    and every at, event in @events() {
+      if event is :run(run) {
+        identical(
+          results.get(at),
+          if run.measured is none { result_after(run, sheet, count) } else { none },
+        )
       }
     }
 }

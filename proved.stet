@@ -8,7 +8,7 @@ import ./inference {
   by_last_event, determine, determine_sum, label_at, run_slots, run_sum, slot_in,
 }
 import ./knowledge { Event, Label, Run, is_among }
-import ./offsets { Controller }
+import ./offsets { Controller, Entry, RefusedEntry }
 import ./process { Process }
 import ./sums { Mix, Sum, mixed }
 
@@ -58,6 +58,40 @@ pub fn report_in_both_orders(
   backward.report(b, y)
   backward.report(a, x)
   (forward, backward)
+}
+
+// A sheet ends as its entries would one by one: with the same record, or else with the same problem
+// at the same place.
+pub fn report_in_both_ways(controller: Controller, sheet: [Entry]) -> ProofOnly<Bool> {
+  claim result
+
+  var together = copy controller, singly = copy controller
+  expected = report_one_by_one(edit singly, sheet)
+  together.report_sheet(sheet) catch refusal {
+    return proof_only(expected is some(first) and identical(first, refusal))
+  }
+
+  proof_only(expected is none and have_same_record(together, singly))
+}
+
+// Stops at the first entry that's refused.
+fn report_one_by_one(edit controller: Controller, sheet: [Entry]) -> RefusedEntry? {
+  claim match result {
+    some(refusal) => (old controller).is_first_refusal(sheet, refusal)
+    none => (old controller).accepts(sheet, sheet.size)
+      and controller.has_reported(old controller, sheet, sheet.size)
+  }
+
+  for at, entry in sheet {
+    invariant (old controller).accepts(sheet, at)
+    invariant controller.has_reported(old controller, sheet, at)
+
+    controller.report(entry.name, entry.measured) catch problem {
+      return RefusedEntry { place: at + 1, problem }
+    }
+  }
+
+  none
 }
 
 pub type Call =

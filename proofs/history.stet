@@ -1,4 +1,5 @@
-// What a reset does to doubts, and what the verdicts do to the events that count.
+// What a reset does to doubts, what the verdicts do to the events that count, and why new results
+// leave a history possible.
 
 part of history
 
@@ -30,4 +31,11 @@ pub proof fn counted_by_verdicts(process: Process, limit: F64?, events: [Event])
   if events.size > 0 {
     counted_by_verdicts(process, limit, events[..events.size - 1])
   }
+}
+
+proof fn alike_is_possible(process: Process, before: [Event], after: [Event]) {
+  require is_possible(process, before) and after.size == before.size
+  require every at, event in before { are_alike(event, after[at]) }
+
+  claim is_possible(process, after)
 }
