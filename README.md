@@ -62,6 +62,7 @@ Spreads, drifts, noise and uncertainties are standard deviations, and the uncert
 | `recommend(labels, target)` | Returns the first of `:needs_pilot`, `:in_doubt`, `:out_of_range` and `:ready` that applies, each with a setting, the result to expect and their uncertainties. Labels are in the order of the factors. |
 | `start_run(name, labels, setting)` | Records the next run, with the setting that was really used. |
 | `report(name, measured)` | Reports a result, however late. A run that's never measured holds nothing up. |
+| `report_sheet(entries)` | Reports a whole sheet of results, or none of them if one is refused. |
 | `withdraw(name)` | Takes back a wrong result, so that it can be reported again. That drops its confirmation too. |
 | `set_limit(limit)`, `limit()` | Set and show how surprising a result may be and still count. It's from 1 to 1e30, or `none`, as it is at first. |
 | `verdict(name)` | Says whether a run's result is `:awaited`, `:counted`, `:held` or `:confirmed`. The last three have the expected result, its uncertainty and the surprise. It's `none` for an unknown run. |
@@ -72,7 +73,24 @@ Spreads, drifts, noise and uncertainties are standard deviations, and the uncert
 | `run(name)`, `events()`, `process()` | Show what has been recorded. |
 | `to_json()`, `Controller.from_json(text)` | Save and load everything, including the limit, the confirmations and runs that await results. A file from before there were limits loads with none. |
 
-A mistaken call fails with a `Problem`, such as an unknown run or the wrong number of labels.
+A mistaken call fails with a `Problem`, such as an unknown run or the wrong number of labels. A refused sheet also says where the problem is.
+
+## Reporting a sheet
+A sheet is a list of `Entry` values, each a run's name and its result. It may be empty, be in any order, and name a run more than once. With `Entry` imported, this can replace the three reports in the first example:
+
+```stet
+sheet = [
+  Entry { name: "job 3", measured: 23.5 },
+  Entry { name: "job 1", measured: 26.0 },
+  Entry { name: "job 2", measured: 28.0 },
+]
+
+controller.report_sheet(sheet) catch refusal { Console.print("{refusal}") }
+```
+
+The entries are taken from first to last, by the rules of `report`. So a result that its run already has does nothing, and a sheet can safely be sent again. A wild result is accepted and held, so look at `held_runs()` afterwards.
+
+If an entry would be refused, **nothing in the sheet is reported,** so correct it and send the whole sheet again. The call fails with a `RefusedEntry`, which has the first such entry's `place`, counting from 1, and the `problem` that `report` would give. Its message says both, as in "entry 4 of the sheet: run job 1 already has a different result". That other result may be on record, or earlier in the same sheet.
 
 ## Wild results and shifted labels
 A result's *surprise* is the result minus the expected one, divided by the uncertainty of that, including noise. It's judged in its run's place, by the earlier results that count. If the surprise, either way, is more than the limit, the result is *held*: it stays on record, but teaches nothing. Later results are judged afresh whenever an earlier one arrives, is withdrawn or is confirmed, so a verdict can change.
@@ -103,6 +121,7 @@ A held result counts against all its run's labels. If steel's last three runs we
 ## What's proved
 These hold for calls that return, and rely on the claims of Stet's own libraries. They're stated in offsets.stet, proved.stet, held.stet and pilots.stet.
 - **Run order.** After every call, what the controller knows is exactly what judging and applying its runs and resets in order would give. Verdicts, doubts and advice depend on nothing but the process, the limit and that record. A report or a confirmation changes only its own run's record. If both orders are accepted, it makes no difference to swap two runs' reports, or to swap a confirmation or a new limit with a report, a confirmation, a reset or the start of a run.
+- **Sheets.** A sheet is accepted exactly when reporting its entries one by one would be. It then gives the same record, and so the same verdicts, doubts and advice. Otherwise its refusal has the place and the problem of the first report that would be refused. A sheet never replaces a result that's on record, and never drops a confirmation. The refusal's message is only tested, and the speed is only measured.
 - **Held results.** A result is held exactly when there's a limit, its surprise either way is more than that, and it isn't confirmed. Every estimate, uncertainty, setting and pilot flag is exactly what a controller with no limit gives, if it was never told the held results. `held_runs()` has just the held runs. That the expected result and the uncertainty behind a surprise are right is only tested.
 - **Doubts.** `labels_in_doubt()` has just the labels whose last three results since their last reset are all held. A combination with one of them is never `:ready`. Unless it needs a pilot, it's `:in_doubt`, and names just those labels, in the order of the factors. With no limit, nothing is held or in doubt.
 - **Pilots.** Here a run is measured if it has a result that counts. A pilot is asked for exactly when the combination isn't a linear combination of the measured runs, where a label that's reset has a new bias from then on (inference.stet). That holds for any number of factors, labels and runs. So:
@@ -112,7 +131,7 @@ These hold for calls that return, and rely on the claims of Stet's own libraries
 - **Resets.** A reset removes no run or result, and changes no verdict. It leaves the estimates of the common bias and of every other label exactly as they were. A combination without that label keeps its flag, its labels in doubt, its setting, its ideal setting and its expected result. That the uncertainties are kept is only tested.
 - **Settings.** A recommended setting is always a permitted one. No other is nearer to the ideal setting, and the lower of two that tie wins. Advice that needs no pilot and isn't in doubt is `:out_of_range` exactly when no permitted setting is within half a step of the ideal one. Both rules go by the ideal setting rounded to nine places. Rounding one that's too large for a `Setting` is only tested.
 - **Saving.** Loading never refuses what `to_json` wrote, and gives back the same process, limit, events and confirmations, and so the same verdicts, doubts and advice.
-- **Refusals.** A refused `start_run`, `report`, `confirm`, `withdraw`, `reset` or `set_limit` changes nothing. The claims also say exactly when those, `recommend` and creating a controller are refused.
+- **Refusals.** A refused `start_run`, `report`, `report_sheet`, `confirm`, `withdraw`, `reset` or `set_limit` changes nothing. The claims also say exactly when those, `recommend` and creating a controller are refused.
 - **Labels.** `labels()` has just the labels that were run, and `bias` has an answer for just those.
 - **Panics.** No index in this package is out of range, and none of its integer arithmetic on settings overflows. It has two panics of its own, which are listed next.
 
@@ -144,7 +163,15 @@ The whole history is kept, at about 650 bytes a run at the peak of a save and lo
 
 A limit makes little difference to those times. Changing it applies the whole history again, and confirming or withdrawing a result repeats the runs since then, like a late report. Either took up to about 2 s with the million runs above. `held_runs()` looks at every run, and took 10 to 40 ms there.
 
+A sheet repeats the runs just once, like a single late report for the earliest run that it gives a new result. Entries that are already on record are only looked up, however old they are. These times are for shuffled sheets, on a slower machine than those above:
+
+| Labels in all | Runs | A sheet of every run | Loading | A sheet of the last 10 | Those 10, one by one |
+|-:|-:|-:|-:|-:|-:|
+| 30 | 20,000 | 0.07 s | 0.11 s | 0.05 ms | 0.21 ms |
+| 30 | 1,000,000 | 6.7 s | 8.7 s | 0.09 ms | 0.36 ms |
+| 300 | 20,000 | 2.0 s | 5.0 s | 2.3 ms | 11 ms |
+
 A spread or a drift of over about 1,000 times the noise needs more digits, and takes about twice as long. Three things are much slower:
-- **A large backlog.** Starting 20,000 runs with 30 labels, and only then reporting them all, took two minutes. To import old records, report each result right after starting its run, which took 0.1 s.
+- **A large backlog that's reported one by one.** With 20,000 waiting runs and 30 labels, that takes minutes. To catch up, or to import old records, give all the results to `report_sheet` in one call, which took 0.1 s.
 - **Ever more labels,** as when each lot of material is one. No label is ever dropped, and memory grows with the square of their number too. With 3,000 labels and 15,000 runs, it peaked at 1 GB, and loading took a minute.
 - **Many factors with many labels.** The exact pilot test is slow until the runs have connected the labels. Six factors of 100 labels each, combined at random, averaged 5 ms over their first 700 runs, or 60 ms with late results. With 160 labels each and late results, 1,500 runs took over three minutes.
