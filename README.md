@@ -119,19 +119,25 @@ A label is in doubt while the last three results of its runs since its last rese
 A held result counts against all its run's labels. If steel's last three runs were all in a tank that shifted, steel is in doubt too, and resetting the tank doesn't clear it. Its next result that counts does, such as the tank's pilot with steel.
 
 ## What's proved
-These hold for calls that return, and rely on the claims of Stet's own libraries. They're stated in offsets.stet, proved.stet, held.stet and pilots.stet.
-- **Run order.** After every call, what the controller knows is exactly what judging and applying its runs and resets in order would give. Verdicts, doubts and advice depend on nothing but the process, the limit and that record. A report or a confirmation changes only its own run's record. If both orders are accepted, it makes no difference to swap two runs' reports, or to swap a confirmation or a new limit with a report, a confirmation, a reset or the start of a run.
+The proofs cover which results count, in what order, and how the advice follows from the estimates. **That the estimates and their uncertainties are right is only tested.** Every ideal setting, expected result and surprise below depends on them.
+
+The rules hold for calls that return, and rely on the claims of Stet's own libraries. They're stated in offsets.stet, proved.stet, held.stet and pilots.stet.
+- **Run order.** After every call, what the controller knows is exactly what judging and applying its runs and resets in order would give. Verdicts, doubts and advice depend on nothing but the process, the limit and that record. A report or a confirmation changes only its own run's record. As long as both orders are accepted, it makes no difference:
+  - which of two runs is reported first
+  - whether you confirm a result, or set the limit, before or after a report, a confirmation, a reset or the start of a run
 - **Sheets.** A sheet is accepted exactly when reporting its entries one by one would be. It then gives the same record, and so the same verdicts, doubts and advice. Otherwise its refusal has the place and the problem of the first report that would be refused. A sheet never replaces a result that's on record, and never drops a confirmation. The refusal's message is only tested, and the speed is only measured.
-- **Held results.** A result is held exactly when there's a limit, its surprise either way is more than that, and it isn't confirmed. Every estimate, uncertainty, setting and pilot flag is exactly what a controller with no limit gives, if it was never told the held results. `held_runs()` has just the held runs. That the expected result and the uncertainty behind a surprise are right is only tested.
-- **Doubts.** `labels_in_doubt()` has just the labels whose last three results since their last reset are all held. A combination with one of them is never `:ready`. Unless it needs a pilot, it's `:in_doubt`, and names just those labels, in the order of the factors. With no limit, nothing is held or in doubt.
-- **Pilots.** Here a run is measured if it has a result that counts. A pilot is asked for exactly when the combination isn't a linear combination of the measured runs, where a label that's reset has a new bias from then on (inference.stet). That holds for any number of factors, labels and runs. So:
-  - If the biases could be off in a way that no measured run would show, that can't affect a combination that gets no pilot. This leaves out drift, which only widens the uncertainty. A drifting machine needs no pilot however many runs it has had since its last result, so check `result_uncertainty` too.
+- **Held results.** A result is held exactly when there's a limit, its surprise either way is more than that, and it isn't confirmed. Every estimate, uncertainty, setting and pilot flag is exactly what a controller with no limit gives, if it was never told the held results. `held_runs()` has just the held runs.
+- **Doubts.** `labels_in_doubt()` has just the labels whose last three results are all held, among the runs started since the label's last reset. A combination with such a label is never `:ready`. Unless it needs a pilot, it's `:in_doubt`, and names just those labels, in the order of the factors. With no limit, nothing is held or in doubt.
+- **Pilots.** Here a run is measured if it has a result that counts. A pilot is asked for exactly when the combination's total bias can't be worked out by adding and subtracting multiples or fractions of the measured runs (inference.stet). A label that's reset counts as a new one from then on. That holds for any number of factors, labels and runs. So:
   - A label needs a pilot if it's new, if none of its runs is measured, or if no run that started after its last reset is.
   - A combination that has been measured needs no pilot, until one of its own labels is reset, or the result is withdrawn or comes to be held.
+  - If the labels' biases could be off in a way that no measured run would show, that can't affect a combination that gets no pilot. This leaves out:
+    - Drift, which only widens the uncertainty. A drifting machine needs no pilot however many runs it has had since its last result, so check `result_uncertainty` too.
+    - A wrong `gain`, or a bias that only one pairing of labels has. Neither shows in the uncertainty. Such a pairing can stay `:ready` while all its own results are held, so check `held_runs()` too.
 - **Resets.** A reset removes no run or result, and changes no verdict. It leaves the estimates of the common bias and of every other label exactly as they were. A combination without that label keeps its flag, its labels in doubt, its setting, its ideal setting and its expected result. That the uncertainties are kept is only tested.
 - **Settings.** A recommended setting is always a permitted one. No other is nearer to the ideal setting, and the lower of two that tie wins. Advice that needs no pilot and isn't in doubt is `:out_of_range` exactly when no permitted setting is within half a step of the ideal one. Both rules go by the ideal setting rounded to nine places. Rounding one that's too large for a `Setting` is only tested.
 - **Saving.** Loading never refuses what `to_json` wrote, and gives back the same process, limit, events and confirmations, and so the same verdicts, doubts and advice.
-- **Refusals.** A refused `start_run`, `report`, `report_sheet`, `confirm`, `withdraw`, `reset` or `set_limit` changes nothing. The claims also say exactly when those, `recommend` and creating a controller are refused.
+- **Refusals.** A refused `start_run`, `report`, `report_sheet`, `confirm`, `withdraw`, `reset` or `set_limit` changes nothing. Exactly when each is refused is proved too, as it is for `recommend` and for creating a controller. Which `Problem` is given is only tested, except for reports and sheets.
 - **Labels.** `labels()` has just the labels that were run, and `bias` has an answer for just those.
 - **Panics.** No index in this package is out of range, and none of its integer arithmetic on settings overflows. It has two panics of its own, which are listed next.
 
