@@ -245,6 +245,77 @@ test "late results from before a reset put no doubt on the serviced label" {
   expect shop.labels_in_doubt().map(label => label.name) == ["steel"]
 }
 
+fn Controller.doubts(self) -> List<Text> { @labels_in_doubt().map(label => label.name) }
+
+test "a new label's pilot leaves another label in doubt" {
+  var shop = after_three_jobs()
+  for at, metal in ["steel", "brass", "steel", "copper"] { shop.plate(4 + at, "A", metal, none) }
+  var results = sheet([(4, 29.0), (5, 31.0), (6, 29.0), (7, 29.0)])
+  if each(false, true) { results.reverse() }
+  for entry in results { shop.report(entry.name, entry.measured) }
+  expect shop.verdict("job 7") is some(:counted(_))
+  if each(false, true) { shop.confirm("job 7") }
+  if each(false, true) { shop = Controller.from_json(shop.to_json()) }
+
+  expect shop.held_runs() == ["job 4", "job 5", "job 6"] and shop.doubts() == ["A"]
+  expect shop.advice("A", "steel") == "A in doubt at 38"
+  expect shop.advice("A", "copper") == "A in doubt at 32"
+  expect shop.advice("B", "steel") == "ready at 43"
+
+  shop.plate(8, "A", "steel", 26.0)
+  expect shop.doubts().is_empty() and shop.advice("A", "steel") == "ready at 38"
+}
+
+test "a pilot that counts doesn't break a row of held results" {
+  var shop = after_three_jobs()
+  shop.plate(4, "A", "steel", 29.0)
+  shop.plate(5, "A", "brass", 31.0)
+  shop.plate(6, "A", "copper", 29.0)
+  expect shop.doubts().is_empty()
+
+  shop.plate(7, "A", "steel", 29.0)
+  expect shop.held_runs() == ["job 4", "job 5", "job 7"] and shop.doubts() == ["A"]
+}
+
+test "a held pilot adds to a doubt" {
+  var shop = after_three_jobs()
+  shop.plate(4, "A", "steel", 29.0)
+  shop.plate(5, "A", "brass", 31.0)
+  shop.plate(6, "A", "copper", 290.0)
+  expect shop.held_runs() == ["job 4", "job 5", "job 6"] and shop.doubts() == ["A"]
+  expect shop.advice("A", "copper") == "pilot at 36.5"
+}
+
+test "a reset tank's pilot leaves its metal in doubt" {
+  var shop = after_three_jobs()
+  for job in 4..=6 { shop.plate(job, "A", "steel", 29.0) }
+  expect shop.doubts() == ["A", "steel"]
+
+  shop.reset(tank_a)
+  shop.plate(7, "A", "steel", 29.0)
+  expect shop.doubts() == ["steel"]
+  expect shop.advice("A", "steel") == "steel in doubt at 32"
+  expect shop.advice("B", "steel") == "steel in doubt at 43"
+
+  shop.plate(8, "B", "steel", 23.5)
+  expect shop.doubts().is_empty()
+  expect shop.advice("A", "steel") == "ready at 32" and shop.advice("B", "steel") == "ready at 43"
+}
+
+test "whether a run is a pilot follows the earlier results, however late they come or go" {
+  var shop = after_three_jobs()
+  shop.plate(4, "A", "copper", none)
+  shop.plate(5, "A", "steel", 29.0)
+  shop.plate(6, "A", "brass", 31.0)
+  shop.plate(7, "A", "steel", 29.0)
+  shop.plate(8, "A", "copper", 29.0)
+  expect shop.doubts() == ["A"]
+  shop.report("job 4", 29.0)
+  expect shop.doubts().is_empty()
+  shop.withdraw("job 4")
+  expect shop.doubts() == ["A"]
+}
+
 fn sheet(results: [(Int, F64)]) -> List<Entry> {
   results.map(((job, measured)) => Entry { name: "job {job}", measured })
 }
