@@ -47,6 +47,26 @@ pub proof fn never_ready_while_in_doubt(controller: Controller, labels: [Text], 
   }
 }
 
+// Running a pilot that's asked for never ends a doubt, whatever its result is.
+pub fn run_a_pilot(
+  controller: Controller,
+  name: Str,
+  labels: [Text],
+  setting: Setting,
+  measured: F64,
+) -> Controller {
+  claim every target: F64 {
+    if succeeds and controller.recommend(labels, target) returns :needs_pilot(_) {
+      every label in controller.labels_in_doubt() { result.labels_in_doubt().has(label) }
+    }
+  }
+
+  var piloted = copy controller
+  piloted.start_run(name, labels, setting)
+  piloted.report(name, measured)
+  piloted
+}
+
 // Until there's a limit, every result counts, so nothing is in doubt.
 pub proof fn nothing_is_held_without_a_limit(controller: Controller) {
   require controller.limit() is none

@@ -8,6 +8,7 @@
 part proofs/history
 
 import ./doubts { Doubts }
+import ./inference { determine }
 import ./knowledge { Event, Knowledge, Label, Run, still_fits, was_run }
 import ./process { Process }
 import ./verdicts { Verdict, judge, suits, without_result }
@@ -116,13 +117,15 @@ pub spec fn in_doubt_among(
   labels.filter(label => is_in_doubt(process, limit, events, label))
 }
 
-// Whether a label's last three results since its last reset are all held.
+// Whether a label's last three results since its last reset are all held, passing over the pilots
+// that count.
 pub spec fn is_in_doubt(process: Process, limit: F64?, events: [Event], label: Label) -> Bool {
   results = results_of(process, limit, events, label)
   results.size >= 3 and every at in results.size - 3..results.size { results[at] is :held(_) }
 }
 
-// The verdicts of a label's runs that were started since its last reset, and have a result.
+// The verdicts of a label's runs that were started since its last reset, and have a result, apart
+// from the pilots that count.
 spec fn results_of(process: Process, limit: F64?, events: [Event], label: Label) -> [Verdict] {
   claim result.size <= events.size
   claim limit is not none or every verdict in result { verdict is not :held(_) }
@@ -133,11 +136,19 @@ spec fn results_of(process: Process, limit: F64?, events: [Event], label: Label)
   earlier = results_of(process, limit, events[..events.size - 1], label)
   if last.runs(process, label)
       and last_verdict(process, limit, events) is some(verdict)
-      and verdict is not :awaited {
+      and verdict is not :awaited
+      and (verdict is :held(_) or not ends_with_pilot(process, limit, events)) {
     earlier + [verdict]
   } else {
     earlier
   }
+}
+
+// A run is a pilot if the results that count before it don't determine its combination.
+spec fn ends_with_pilot(process: Process, limit: F64?, events: [Event]) -> Bool {
+  some(:run(run)) = events.last() else return false
+  lessons = counted(process, limit, events[..events.size - 1])
+  not determine(process, replayed(process, lessons).labels, lessons, run.labels)
 }
 
 spec fn held_in_a_row(results: [Verdict]) -> Int {

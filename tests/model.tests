@@ -123,22 +123,30 @@ pub fn Model.verdicts(self) -> List<Verdict> {
 pub fn Model.is_in_doubt(self, factor: Int, label: Text, verdicts: [Verdict]) -> Bool {
   latest = @latest.get((factor, label)) else return false
   var results = List<Verdict>()
-  for at, job in @jobs {
+  for at, job in reverse @jobs {
     usage = job.usages[factor]
-    if usage.label == label and usage.resets == latest.resets and job.measured is not none {
-      results.push(verdicts[at])
-    }
+    if usage.label != label or usage.resets != latest.resets or job.measured is none { continue }
+    if verdicts[at] is :held(_) or not @is_pilot(at, verdicts) { results.push(verdicts[at]) }
+    if results.size == 3 { break }
   }
 
-  results.last_items(3).count(verdict => verdict is :held(_)) == 3
+  results.count(verdict => verdict is :held(_)) == 3
+}
+
+fn Model.is_pilot(self, job: Int, verdicts: [Verdict]) -> Bool {
+  not is_determined(@counted_by(verdicts[..job]), @jobs[job].usages)
 }
 
 fn Model.jobs_that_count(self) -> List<Job> {
   // Judging every job is too slow for the largest shops, which have no limit.
   if @limit is none { return @jobs.filter(job => job.measured is not none) }
+  @counted_by(@verdicts())
+}
 
+// Those of the first few jobs that count, given their verdicts.
+fn Model.counted_by(self, verdicts: [Verdict]) -> List<Job> {
   var jobs = List<Job>()
-  for at, verdict in @verdicts() {
+  for at, verdict in verdicts {
     if verdict is :counted(_) | :confirmed(_) { jobs.push(@jobs[at]) }
   }
 
@@ -166,10 +174,14 @@ fn Model.estimate_from(self, measured: [Job], sum: Sum) -> (F64, F64) {
   (-errors[last], matrix[last][last])
 }
 
-// A run is determined if its row would add nothing to the rank of the design matrix.
 pub fn Model.determines(self, labels: [Text]) -> Bool {
-  measured = @jobs_that_count().map(job => job.usages)
-  rank(measured) == rank(measured + [@next_usages(labels)])
+  is_determined(@jobs_that_count(), @next_usages(labels))
+}
+
+// A run is determined if its row would add nothing to the rank of the design matrix.
+fn is_determined(jobs: [Job], usages: List<Usage>) -> Bool {
+  measured = jobs.map(job => job.usages)
+  rank(measured) == rank(measured + [usages])
 }
 
 // By Bareiss's elimination, in which every division is exact.
