@@ -14,13 +14,14 @@ None.
 8. I'm never told that a combination is ready while one of its labels is in doubt.
 9. An accepted sheet gives me exactly the record, verdicts, doubts and advice that I'd get by reporting its entries one by one.
 10. A sheet never replaces a result that's on record, and never drops a confirmation.
+11. A label is in doubt exactly when its last three results since its last reset are all held, passing over pilots that count, in whatever order I reported them.
 
 ## Other rules
 Advice:
 - Needing a pilot comes before being in doubt, and being in doubt comes before out of range.
 - A target is out of range when the ideal setting, rounded to nine places, is more than half a step beyond the first or last permitted one. Exactly half a step is in range.
 - When two permitted settings are equally near, the lower is recommended.
-- A pilot is an ordinary run, and its combination stays flagged until a result that determines it counts.
+- A pilot is started and reported like any run, and its combination stays flagged until a result that determines it counts.
 - Biases drift with use, and not with time. A machine that stood idle for a year is as well known as when it stopped, unless it's reset.
 - Drift widens the uncertainty, and never asks for a pilot by itself.
 - Factors don't interact. A bias that only one pairing has is spread over the pairing's labels.
@@ -41,7 +42,7 @@ Held results and doubts:
 - A result is held when its surprise, either way, is more than the limit. Exactly the limit counts, and a pilot's result is judged like any other.
 - There's no limit until I set one, from 1 to 1e30. It applies to the whole history.
 - A confirmed result counts, and shows as confirmed even if it would have counted anyway. Withdrawing it drops the confirmation.
-- A label is in doubt while the last three results of its runs since its last reset are all held. A run that awaits its result is passed over, and a confirmed result isn't held.
+- In deciding doubts, a run that awaits its result is passed over, and a confirmed result isn't held.
 - Labels in doubt are listed in the order that runs first had them, and not the order that they fell into doubt.
 - Nothing is reset or confirmed for me. A reset changes no earlier run's verdict, and no other label's doubt.
 - A saved file is refused if its limit is out of range, or it confirms a run that has no result.

@@ -111,12 +111,14 @@ Reporting it still succeeds, so look at `verdict(name)` afterwards, or at `held_
 - **If it disagrees with a pilot,** check the pilot too. Little is known before a pilot, so a wrong one can count, and the good results after it are then held. Withdraw the pilot's result, and they're judged again.
 
 ### When a label is in doubt
-A label is in doubt while the last three results of its runs since its last reset are all held. Advice for a combination with it is then `:in_doubt`, unless it needs a pilot. That has the usual recommendation, which knows nothing of the held results, and the labels in doubt. Nothing is reset or confirmed for you, so look at the held runs' surprises.
+A label is in doubt while the last three results of its runs since its last reset are all held. A pilot whose result is counted or confirmed is passed over, like a run that awaits its result, but a held pilot is a held result. Here a run is a pilot if the results that count before it, in run order, don't determine its combination.
+
+Advice for a combination with a label in doubt is `:in_doubt`, unless it needs a pilot. That has the usual recommendation, which knows nothing of the held results, and the labels in doubt. Nothing is reset or confirmed for you, so look at the held runs' surprises.
 - **If the label has really shifted,** as when the surprises are alike, `reset` it and run the pilot that's then asked for. The held results stay held, and the other labels keep their estimates.
 - **If the results are wrong,** withdraw or correct them.
 - **Don't confirm a result to deal with a shift.** That can end the doubt, but it only moves the estimates part of the way, and puts some of the shift on the run's other labels.
 
-A held result counts against all its run's labels. If steel's last three runs were all in a tank that shifted, steel is in doubt too, and resetting the tank doesn't clear it. Its next result that counts does, such as the tank's pilot with steel.
+A held result counts against all its run's labels. If steel's last three runs were all in a tank that shifted, steel is in doubt too, and resetting the tank doesn't clear it. Nor does the tank's pilot with steel. Steel's next result that counts and isn't a pilot does, as in a tank that's already known.
 
 ## What's proved
 The proofs cover which results count, in what order, and how the advice follows from the estimates. **That the estimates and their uncertainties are right is only tested.** Every ideal setting, expected result and surprise below depends on them.
@@ -127,7 +129,7 @@ The rules hold for calls that return, and rely on the claims of Stet's own libra
   - whether you confirm a result, or set the limit, before or after a report, a confirmation, a reset or the start of a run
 - **Sheets.** A sheet is accepted exactly when reporting its entries one by one would be. It then gives the same record, and so the same verdicts, doubts and advice. Otherwise its refusal has the place and the problem of the first report that would be refused. A sheet never replaces a result that's on record, and never drops a confirmation. The refusal's message is only tested, and the speed is only measured.
 - **Held results.** A result is held exactly when there's a limit, its surprise either way is more than that, and it isn't confirmed. Every estimate, uncertainty, setting and pilot flag is exactly what a controller with no limit gives, if it was never told the held results. `held_runs()` has just the held runs.
-- **Doubts.** `labels_in_doubt()` has just the labels whose last three results are all held, among the runs started since the label's last reset. A combination with such a label is never `:ready`. Unless it needs a pilot, it's `:in_doubt`, and names just those labels, in the order of the factors. With no limit, nothing is held or in doubt.
+- **Doubts.** `labels_in_doubt()` has just the labels whose last three results are all held, among the runs started since the label's last reset, passing over pilots that count. Starting a pilot that's asked for, and reporting it at once, never ends a doubt. A combination with a label in doubt is never `:ready`. Unless it needs a pilot, it's `:in_doubt`, and names just those labels, in the order of the factors. With no limit, nothing is held or in doubt.
 - **Pilots.** Here a run is measured if it has a result that counts. A pilot is asked for exactly when the combination's total bias can't be worked out by adding and subtracting multiples or fractions of the measured runs (inference.stet). A label that's reset counts as a new one from then on. That holds for any number of factors, labels and runs. So:
   - A label needs a pilot if it's new, if none of its runs is measured, or if no run that started after its last reset is.
   - A combination that has been measured needs no pilot, until one of its own labels is reset, or the result is withdrawn or comes to be held.

@@ -1,7 +1,7 @@
 // Tracks the labels whose latest results are held, since a run of those suggests a real shift.
 
-import ./inference { label_at }
-import ./knowledge { Event, Label, is_among }
+import ./inference { label_at, run_sum }
+import ./knowledge { Event, Knowledge, Label, Run, is_among }
 import ./process { Process }
 import ./verdicts { Verdict }
 
@@ -15,24 +15,30 @@ pub fn Doubts.new() -> Doubts { Doubts { streaks: Map() } }
 
 pub fn Doubts.has(self, label: Label) -> Bool { @streak(label) >= held_results_for_doubt }
 
-// Takes in the next event, and its verdict.
-pub fn Doubts.update(edit self, process: Process, event: Event, verdict: Verdict?) {
+// Takes in the next event and its verdict, given what was known just before it.
+pub fn Doubts.update(
+  edit self,
+  before: Knowledge,
+  process: Process,
+  event: Event,
+  verdict: Verdict?,
+) {
   proved require process.is_sound() and every label: Label { @streak(label) < Int.max_value() }
   proved require if event is :run(run) { run.labels.size == process.factors.size }
 
   claim every label: Label {
-    @streak(label) == streak_after((old self).streak(label), process, label, event, verdict)
+    @streak(label) == streak_after((old self).streak(label), before, process, label, event, verdict)
   }
 
   match event {
     :reset(label) => @streaks.swap_remove(label)
-    :run(run) => if verdict?.comparison() is not none {
+    :run(run) => if not is_passed_over(before, process, run, verdict) {
       labels = labels_of(process, run.labels)
       for at, label in labels {
         invariant every other: Label {
           @streak(other)
             == if labels[..at].has(other) {
-              streak_after((old self).streak(other), process, other, event, verdict)
+              streak_after((old self).streak(other), before, process, other, event, verdict)
             } else {
               (old self).streak(other)
             }
@@ -45,6 +51,17 @@ pub fn Doubts.update(edit self, process: Process, event: Event, verdict: Verdict
         }
       }
     }
+  }
+}
+
+// A pilot's error can go to whatever wasn't determined, so its counting clears none of its labels.
+fn is_passed_over(before: Knowledge, process: Process, run: Run, verdict: Verdict?) -> Bool {
+  proved require run.labels.size == process.factors.size
+
+  match verdict {
+    none | some(:awaited) => true
+    some(:held(_)) => false
+    some(:counted(_) | :confirmed(_)) => not before.determines(process, run.labels)
   }
 }
 
@@ -63,6 +80,7 @@ pub fn labels_of(process: Process, names: [Text]) -> List<Label> {
 
 pub spec fn streak_after(
   streak: Int,
+  before: Knowledge,
   process: Process,
   label: Label,
   event: Event,
@@ -70,5 +88,10 @@ pub spec fn streak_after(
 ) -> Int {
   if event == :reset(label) { return 0 }
   if not event.runs(process, label) or verdict?.comparison() is none { return streak }
-  if verdict is some(:held(_)) { streak + 1 } else { 0 }
+  if verdict is some(:held(_)) { return streak + 1 }
+  if event is :run(run) and before.knows(run_sum(process, before.labels, run.labels)) {
+    0
+  } else {
+    streak
+  }
 }

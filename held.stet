@@ -64,6 +64,14 @@ pub fn run_a_pilot(
   var piloted = copy controller
   piloted.start_run(name, labels, setting)
   piloted.report(name, measured)
+  spec pilot = Run { name, labels, setting, measured }
+  prove identical(piloted.events(), controller.events() + [:run(pilot)])
+  proof history.pilot_keeps_doubts(
+    controller.process(),
+    controller.limit(),
+    controller.events(),
+    pilot,
+  )
   piloted
 }
 

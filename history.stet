@@ -202,10 +202,10 @@ pub fn History.add(edit self, take event: Event) {
   })
 
   @events.push(event)
-  (knowledge, verdict) = advance(@knowledge, @process, @limit, @events, @events.size - 1)
+  (knowledge, verdict) =
+    advance(@knowledge, edit @doubts, @process, @limit, @events, @events.size - 1)
   @knowledge = knowledge
   @verdicts.push(verdict)
-  @doubts.update(@process, @events[@events.size - 1], verdict)
   @snapshots.retain(snapshot => is_worth_keeping(snapshot.position, @events.size))
 }
 
@@ -314,8 +314,7 @@ fn replay(
       snapshots.push(Snapshot { position: at, knowledge: copy knowledge, doubts: copy doubts })
     }
 
-    (knowledge, verdicts[at]) = advance(knowledge, process, limit, events, at)
-    doubts.update(process, events[at], verdicts[at])
+    (knowledge, verdicts[at]) = advance(knowledge, edit doubts, process, limit, events, at)
   }
 
   (knowledge, doubts)
@@ -324,6 +323,7 @@ fn replay(
 // Judges the event at a position by what was known just before it, and applies it.
 fn advance(
   take before: Knowledge,
+  edit doubts: Doubts,
   process: Process,
   limit: F64?,
   events: [Event],
@@ -331,14 +331,17 @@ fn advance(
 ) -> (Knowledge, Verdict?) {
   proved require at < events.size and may_follow(process, events[..at], events[at])
   proved require follows_from(before, process, limit, events[..at])
+  proved require process.is_sound() and has_tracked(doubts, process, limit, events[..at])
 
   claim follows_from(result.0, process, limit, events[..at + 1])
+  claim has_tracked(doubts, process, limit, events[..at + 1])
   claim identical(result.1, last_verdict(process, limit, events[..at + 1]))
   claim suits(result.1, events[at], limit)
   claim if events[at] is :reset(label) { result.0.keeps_other_means(old before, label) }
 
   spec earlier = before
   verdict = judge(before, process, limit, events[at])
+  doubts.update(before, process, events[at], verdict)
   after = if verdict is some(:held(_)) {
     before.after(process, without_result(events[at]))
   } else {

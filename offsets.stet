@@ -448,8 +448,12 @@ pub fn Controller.labels(self) -> read Set<Label> {
 }
 
 // The labels whose last three results since their last reset are all held, in the same order.
+// Pilots that count are passed over.
 pub fn Controller.labels_in_doubt(self) -> List<Label> {
   claim result == @in_doubt_among(@labels().keys())
+  claim every label: Label {
+    result.has(label) == history.is_in_doubt(@process(), @limit(), @events(), label)
+  }
 
   @history.doubted(@labels().keys())
 }

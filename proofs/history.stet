@@ -1,5 +1,5 @@
-// What a reset does to doubts, what the verdicts do to the events that count, and why new results
-// leave a history possible.
+// What a reset or a pilot does to doubts, what the verdicts do to the events that count, and why
+// new results leave a history possible.
 
 part of history
 
@@ -14,6 +14,18 @@ pub proof fn reset_keeps_doubts(
 
   claim in_doubt_among(process, limit, events + [:reset(reset)], labels)
     == in_doubt_among(process, limit, events, labels)
+}
+
+pub proof fn pilot_keeps_doubts(process: Process, limit: F64?, events: [Event], pilot: Run) {
+  spec lessons = counted(process, limit, events)
+
+  claim if not determine(process, replayed(process, lessons).labels, lessons, pilot.labels) {
+    every label: Label {
+      if is_in_doubt(process, limit, events, label) {
+        is_in_doubt(process, limit, events + [:run(pilot)], label)
+      }
+    }
+  }
 }
 
 // The events that count are the same, but for the results whose verdicts say that they're held.
