@@ -1,0 +1,59 @@
+// Times large shops that measure only some of their runs, and panics if one is too slow.
+
+import offsets { Controller, Entry, Factor, Increments, Process }
+
+const process = Process {
+  factors: [
+    Factor { name: "machine", spread: 2.0, drift: 0.02 },
+    Factor { name: "material", spread: 2.0 },
+    Factor { name: "product", spread: 2.0 },
+  ],
+  gain: 0.5,
+  baseline: 5.0,
+  baseline_spread: 2.0,
+  noise: 0.1,
+  increments: Increments { lowest: 10, highest: 60, step: 0.5 },
+}
+
+// Each step takes a few seconds, and this leaves room for a slow machine.
+const time_allowed = 40s
+
+fn import_and_load() {
+  var shop = Controller(process), sheet = List<Entry>()
+  check_time("starting the runs", time_allowed, () => {
+    for run in 0..200_000 {
+      shop.start_run("{run}", ["{run % 19}", "{run % 29}", "{run % 953}"], 40)
+      if run % 50 == 0 { sheet.push(Entry { name: "{run}", measured: 25.0 }) }
+    }
+  })
+
+  check_time("the sheet", time_allowed, () => shop.report_sheet(sheet))
+  check_time("setting a limit", time_allowed, () => shop.set_limit(4.0))
+  check_advice(shop)
+  check_time("saving and loading", time_allowed, () => {
+    shop = Controller.from_json(shop.to_json())
+  })
+
+  check_advice(shop)
+}
+
+fn check_advice(shop: Controller) {
+  advice = shop.recommend(["0", "0", "0"], 25.0)
+  is_right =
+    advice is :ready(next) and next.setting == 40 and next.result_uncertainty.to_fixed(2) == "0.41"
+  if not is_right { panic("the advice is {advice}") }
+}
+
+fn check_time<E>(task: Str, allowed: Duration, work: fn() fails E) fails E {
+  taken = timed(work)
+  Console.print("{task} took {taken}, of {allowed} allowed")
+  if taken > allowed { panic("{task} is too slow") }
+}
+
+fn timed<E>(work: fn() fails E) -> Duration fails E {
+  start = Clock.monotonic()
+  work()
+  Clock.monotonic() - start
+}
+
+fn main() { import_and_load() }
