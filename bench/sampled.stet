@@ -30,10 +30,7 @@ fn import_and_load() {
   check_time("the sheet", time_allowed, () => shop.report_sheet(sheet))
   check_time("setting a limit", time_allowed, () => shop.set_limit(4.0))
   check_advice(shop)
-  check_time("saving and loading", time_allowed, () => {
-    shop = Controller.from_json(shop.to_json())
-  })
-
+  check_time("saving and loading", time_allowed, () => reload(edit shop))
   check_advice(shop)
 }
 
@@ -43,6 +40,48 @@ fn check_advice(shop: Controller) {
     advice is :ready(next) and next.setting == 40 and next.result_uncertainty.to_fixed(2) == "0.41"
   if not is_right { panic("the advice is {advice}") }
 }
+
+// What became of the results of the runs that brought in a shop's labels.
+table Past | measured: F64? {
+  awaited  | none
+  counted  | 25.0
+  held     | 250.0
+}
+
+const label_count = 1000
+
+fn shop_with(past: Past) -> Controller {
+  var shop = Controller(process)
+  shop.set_limit(4.0)
+  for run in 0..label_count {
+    shop.start_run("{run}", ["0", "0", "{run}"], 40)
+    if past.measured is some(measured) { shop.report("{run}", measured) }
+  }
+
+  shop
+}
+
+// Starts runs of one combination, and reports a result after each batch of them.
+fn run_batches(edit shop: Controller, count: Int, size: Int) {
+  for _ in 0..count {
+    for _ in 0..size { shop.start_run("{shop.events().size}", ["0", "0", "0"], 40) }
+    shop.report("{shop.events().size - 1}", 25.0)
+  }
+}
+
+// However much a shop knows, its runs without results should cost about what they do in a new one.
+// So a sample should take about as long as its results alone, and its runs in a new shop.
+fn pay_only_for_results(past: Past) {
+  var sampled = shop_with(past), results_only = shop_with(past), small = Controller(process)
+  running = timed(() => run_batches(edit results_only, 20, 1))
+    + timed(() => run_batches(edit small, 20, 2000))
+  check_time("running after {past} results", running * 8, () => run_batches(edit sampled, 20, 2000))
+
+  loading = timed(() => reload(edit results_only)) + timed(() => reload(edit small))
+  check_time("loading after {past} results", loading * 8, () => reload(edit sampled))
+}
+
+fn reload(edit shop: Controller) { shop = Controller.from_json(shop.to_json()) }
 
 fn check_time<E>(task: Str, allowed: Duration, work: fn() fails E) fails E {
   taken = timed(work)
@@ -56,4 +95,7 @@ fn timed<E>(work: fn() fails E) -> Duration fails E {
   Clock.monotonic() - start
 }
 
-fn main() { import_and_load() }
+fn main() {
+  for past in Past.all { pay_only_for_results(past) }
+  import_and_load()
+}
