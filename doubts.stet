@@ -9,9 +9,9 @@ const held_results_for_doubt = 3
 
 // How many results in a row have been held for each label, since it was last reset. A label with
 // none is left out.
-pub type Doubts { streaks: Map<Label, Int> }
+pub type Doubts { streaks: Frozen<Map<Label, Int>> }
 
-pub fn Doubts.new() -> Doubts { Doubts { streaks: Map() } }
+pub fn Doubts.new() -> Doubts { Doubts { streaks: Frozen.of(Map()) } }
 
 pub fn Doubts.has(self, label: Label) -> Bool { @streak(label) >= held_results_for_doubt }
 
@@ -31,7 +31,7 @@ pub fn Doubts.update(
   }
 
   match event {
-    :reset(label) => @streaks.swap_remove(label)
+    :reset(label) => @end_streak(label)
     :run(run) => if not is_passed_over(before, process, run, verdict) {
       labels = labels_of(process, run.labels)
       for at, label in labels {
@@ -45,12 +45,18 @@ pub fn Doubts.update(
         }
 
         if verdict is some(:held(_)) {
-          @streaks.increment(label)
+          @streaks.edit_value(streaks => streaks.increment(label))
         } else {
-          @streaks.swap_remove(label)
+          @end_streak(label)
         }
       }
     }
+  }
+}
+
+fn Doubts.end_streak(edit self, label: Label) {
+  if @streaks.has(label) {
+    _ = @streaks.edit_value(streaks => streaks.swap_remove(label))
   }
 }
 

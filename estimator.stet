@@ -16,7 +16,7 @@ import ./precise { Precise }
 pub data Estimate { mean: F64, variance: F64 }
 
 // The part of a column of U that's above the diagonal, and its entry in D.
-type Column { above: List<Precise>, variance: Precise }
+type Column { above: Frozen<List<Precise>>, variance: Precise }
 
 // Full precision takes several times as long, so the inner loop only uses it where it's needed.
 type Precision = float | full
@@ -29,7 +29,7 @@ const one = Precise(1.0)
 
 pub type Estimator {
   pub readonly means: List<F64> = [],
-  columns: List<Column> = [],
+  columns: Frozen<List<Column>>,
   // Each bias's variance from drift since it was last measured. It's independent of all else, so it
   // can wait here, and a run that isn't measured needs no pass over the columns.
   drifts: List<F64> = [],
@@ -47,13 +47,13 @@ pub spec fn Estimator.mean_of(self, slots: [Int]) -> F64 {
   slots.sum(slot => @means.get(slot) else 0.0)
 }
 
-pub fn Estimator.new() -> Estimator { Estimator {} }
+pub fn Estimator.new() -> Estimator { Estimator { columns: Frozen.of([]) } }
 
 // Adds a bias that's expected to be zero, and returns its slot.
 pub fn Estimator.add(edit self, variance: F64) -> Int {
   slot = @means.size
   @means.push(0.0)
-  @columns.push(Column { above: List.filled(slot, zero), variance: Precise(variance) })
+  @columns.edit_value(columns => columns.push(Column(slot, variance)))
   @drifts.push(0.0)
   slot
 }
@@ -79,7 +79,7 @@ pub fn Estimator.drift(edit self, slot: Int, variance: F64) {
   @drifts[slot] += variance
 }
 
-// Learns from a measurement of the sum of the biases in some slots, by Bierman's update.
+// Learns from a measurement of the sum of the biases in some slots.
 pub fn Estimator.measure(edit self, slots: [Int], sum: F64, noise_variance: F64) {
   proved require every slot in slots { @has(slot) }
 
@@ -90,29 +90,12 @@ pub fn Estimator.measure(edit self, slots: [Int], sum: F64, noise_variance: F64)
     if @drifts[slot] == 0.0 { continue }
     var direction = List.filled(slot + 1, zero)
     direction[slot] = one
-    add_variance(edit @columns, direction, Precise(replace(edit @drifts[slot], 0.0)), precision)
+    drift = Precise(replace(edit @drifts[slot], 0.0))
+    @columns.edit_value(columns => add_variance(edit columns, direction, drift, precision))
   }
 
-  // These become each bias's covariance with the measurement, and the measurement's variance.
-  var covariances = List.filled(@means.size, zero), total = Precise(noise_variance)
-  for slot, edit column in @columns {
-    weight = column.weight_of(slots)
-    if weight.is_zero() { continue }
-    share = column.variance.times(weight)
-    before = total
-    total = total.plus(share.times(weight))
-    column.variance = column.variance.times(before.over(total))
-    mix(
-      edit column.above,
-      edit covariances[..slot],
-      one,
-      weight.over(before).negated(),
-      share,
-      precision,
-    )
-    covariances[slot] = share
-  }
-
+  (covariances, total) =
+    @columns.edit_value(columns => narrow(edit columns, slots, noise_variance, precision))
   surprise = sum - slots.sum(slot => @means[slot])
   for slot, edit mean in @means { mean += covariances[slot].rounded / total.rounded * surprise }
 }
@@ -127,15 +110,16 @@ pub fn Estimator.restart(edit self, slot: Int, variance: F64) {
 
   @means[slot] = 0.0
   @drifts[slot] = 0.0
-  for edit column in @columns[slot + 1..] { column.above[slot] = zero }
+  @columns.edit_value(columns => {
+    for edit column in columns[slot + 1..] {
+      column.above.edit_value(above => { above[slot] = zero })
+    }
 
-  // The bias's own column also held some of the variance of earlier ones, which they have to keep.
-  removed = replace(edit @columns[slot], Column {
-    above: List.filled(slot, zero),
-    variance: Precise(variance),
+    // The bias's own column also held some of the variance of earlier ones, which they have to
+    // keep.
+    removed = replace(edit columns[slot], Column(slot, variance))
+    add_variance(edit columns, removed.above.into_owned(), removed.variance, :full)
   })
-
-  add_variance(edit @columns, removed.above, removed.variance, :full)
 }
 
 fn Estimator.precision_for(self, noise_variance: F64) -> Precision {
@@ -157,6 +141,11 @@ fn Estimator.variance_of(self, slots: [Int]) -> F64 {
   variance
 }
 
+// The column of a bias that's independent of the earlier ones.
+fn Column.new(slot: Size, variance: F64) -> Column {
+  Column { above: Frozen.of(List.filled(slot, zero)), variance: Precise(variance) }
+}
+
 // Adds up this column of U over the rows in slots.
 fn Column.weight_of(self, slots: [Int]) -> Precise {
   proved require every slot in slots { slot >= 0 }
@@ -169,6 +158,43 @@ fn Column.weight_of(self, slots: [Int]) -> Precise {
   }
 
   weight
+}
+
+// Narrows the covariance for a measurement of the sum of some slots, by Bierman's update. Returns
+// each bias's covariance with the measurement, and the measurement's variance.
+fn narrow(
+  edit columns: [Column],
+  slots: [Int],
+  noise_variance: F64,
+  precision: Precision,
+) -> (List<Precise>, Precise) {
+  proved require is_triangle(columns) and every slot in slots { slot >= 0 }
+
+  claim is_triangle(columns) and result.0.size == columns.size
+
+  var covariances = List.filled(columns.size, zero), total = Precise(noise_variance)
+  for slot, edit column in columns {
+    weight = column.weight_of(slots)
+    if weight.is_zero() { continue }
+    share = column.variance.times(weight)
+    before = total
+    total = total.plus(share.times(weight))
+    column.variance = column.variance.times(before.over(total))
+    column.above.edit_value(above => {
+      mix(
+        edit above,
+        edit covariances[..slot],
+        one,
+        weight.over(before).negated(),
+        share,
+        precision,
+      )
+    })
+
+    covariances[slot] = share
+  }
+
+  (covariances, total)
 }
 
 // Adds variance * direction * direction' to the covariance, by Gentleman's rotations. The direction
@@ -191,7 +217,10 @@ fn add_variance(
     share = rest_variance.times(weight)
     total = column.variance.plus(share.times(weight))
     kept = column.variance.over(total)
-    mix(edit column.above, edit rest[..slot], kept, share.over(total), weight.negated(), precision)
+    column.above.edit_value(above => {
+      mix(edit above, edit rest[..slot], kept, share.over(total), weight.negated(), precision)
+    })
+
     column.variance = total
     rest_variance = rest_variance.times(kept)
   }

@@ -13,7 +13,8 @@ import ./knowledge { Event, Knowledge, Label, Run, still_fits, was_run }
 import ./process { Process }
 import ./verdicts { Verdict, judge, suits, without_result }
 
-// What was known just before the event at this position.
+// What was known just before the event at this position. One is taken for every event, so the large
+// parts of a Knowledge and of Doubts are Frozen, and are only copied by an event that changes them.
 type Snapshot { position: Size, knowledge: Knowledge, doubts: Doubts }
 
 pub type History {

@@ -32,9 +32,9 @@ const common_slot = 0
 
 pub type Knowledge {
   // The slots of the labels follow the common one, in this order.
-  pub readonly labels: Set<Label>,
+  pub readonly labels: Frozen<Set<Label>>,
   estimator: Estimator,
-  blind_spots: BlindSpots,
+  blind_spots: Frozen<BlindSpots>,
 }
   claim @estimator.means.size == 1 + @labels.size
 
@@ -43,7 +43,7 @@ pub fn Knowledge.new(process: Process) -> Knowledge {
 
   var estimator = Estimator(), blind_spots = BlindSpots()
   blind_spots.add(estimator.add(process.baseline_spread.powi(2)))
-  Knowledge { labels: Set(), estimator, blind_spots }
+  Knowledge { labels: Frozen.of(Set()), estimator, blind_spots: Frozen.of(blind_spots) }
 }
 
 pub fn Knowledge.after(take self, process: Process, event: Event) -> Knowledge {
@@ -158,7 +158,7 @@ fn Knowledge.measure(edit self, slots: [Int], error: F64, noise_variance: F64) {
   claim every sum: Sum { @knows(sum) == (old self).knows_given(sum_of(slots), sum) }
 
   @estimator.measure(slots, error, noise_variance)
-  @blind_spots.measure(slots)
+  @blind_spots.edit_value(spots => spots.measure(slots))
   prove every sum: Sum { @knows(sum) == (old self).knows_given(sum_of(slots), sum) } by {
     known_given(old self, sum_of(slots), sum)
   }
@@ -173,7 +173,7 @@ fn Knowledge.apply_reset(edit self, process: Process, label: Label) {
   slot = @slot(label) else never
   factor = process.factor(label.factor) else never
   @estimator.restart(slot, factor.spread.powi(2))
-  @blind_spots.restart(slot)
+  @blind_spots.edit_value(spots => spots.restart(slot))
 }
 
 fn Knowledge.slot(self, label: Label) -> Int? { 1 + (try @labels.position(label)) }
@@ -189,9 +189,9 @@ fn Knowledge.slot_or_add(edit self, take label: Label, spread: F64) -> Int {
   claim every sum: Sum { @knows(sum) == (old self).knows(sum) }
 
   if @slot(label) is some(slot) { return slot }
-  @labels.add(label)
+  _ = @labels.edit_value(labels => labels.add(label))
   slot = @estimator.add(spread.powi(2))
-  @blind_spots.add(slot)
+  @blind_spots.edit_value(spots => spots.add(slot))
   slot
 }
 

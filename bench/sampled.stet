@@ -73,13 +73,20 @@ fn run_batches(edit shop: Controller, count: Int, size: Int) {
 // So a sample should take about as long as its results alone, and its runs in a new shop.
 fn pay_only_for_results(past: Past) {
   var sampled = shop_with(past), results_only = shop_with(past), small = Controller(process)
-  running = timed(() => run_batches(edit results_only, 20, 1))
-    + timed(() => run_batches(edit small, 20, 2000))
-  check_time("running after {past} results", running * 8, () => run_batches(edit sampled, 20, 2000))
+  running = timed(() => run_batches(edit results_only, 100, 1))
+    + timed(() => run_batches(edit small, 100, 2000))
+  check_time(
+    "running after {past} results",
+    allowance(running),
+    () => run_batches(edit sampled, 100, 2000),
+  )
 
   loading = timed(() => reload(edit results_only)) + timed(() => reload(edit small))
-  check_time("loading after {past} results", loading * 8, () => reload(edit sampled))
+  check_time("loading after {past} results", allowance(loading), () => reload(edit sampled))
 }
+
+// A busy machine may also pause the program.
+fn allowance(expected: Duration) -> Duration { expected * 8 + 1s }
 
 fn reload(edit shop: Controller) { shop = Controller.from_json(shop.to_json()) }
 
