@@ -84,6 +84,26 @@ test "a slipped decimal point is held, for as long as there's a limit" {
   expect shop.status(4) == "counted 0.70"
 }
 
+test "with no limit, good results outweigh a huge one" {
+  var shop = after_three_jobs()
+  shop.set_limit(none)
+  shop.plate(4, "A", "steel", each(1e16, 1e17, 1e18, 1e20, -1e20))
+  for job in 5..505 { shop.plate(job, "A", "steel", 26.0) }
+  if each(false, true) { shop = Controller.from_json(shop.to_json()) }
+
+  expect shop.advice("A", "steel") == "ready at 38"
+  expect shop.recommend(["A", "steel"], 25.0).best_guess().ideal_setting.is_near(38.0, 0.001)
+}
+
+// By then, only tank A's drift can explain the result.
+test "a huge result after a long stretch in one tank spares the other" {
+  var shop = after_three_jobs()
+  shop.set_limit(none)
+  for job in 4..504 { shop.plate(job, "A", "steel", 26.0) }
+  shop.plate(504, "A", "steel", 1e20)
+  expect shop.advice("B", "steel") == "ready at 43" and shop.advice("B", "brass") == "ready at 39"
+}
+
 test "an earlier result has the later ones judged afresh" {
   var shop = after_three_jobs()
   shop.plate(4, "C", "steel", none)
