@@ -4,7 +4,7 @@ import offsets {
   Comparison, Controller, Entry, Factor, Increments, Label, Process, RefusedEntry, Setting,
 }
 
-const plating = Process {
+pub const plating = Process {
   factors: [
     Factor { name: "tank", spread: 2.0, drift: 0.02 },
     Factor { name: "metal", spread: 2.0 },
