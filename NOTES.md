@@ -8,7 +8,7 @@ None.
 2. Resetting a machine loses nothing that's known about any other machine, material or label.
 3. If the results that count can't determine a combination, I'm asked for a pilot run. If they can, I'm not.
 4. Every recommended setting is one of my permitted increments, and no other is nearer to the ideal.
-5. The estimate and its uncertainty are the ones that all the results that count together justify.
+5. The estimate, its uncertainty and my advice are the ones that all the results that count together justify. That holds even after a huge result, within README.md's limit.
 6. A call that's refused changes nothing.
 7. A held result teaches nothing. Every estimate, uncertainty and pilot flag is what I'd get, with no limit, had the held results never been reported.
 8. I'm never told that a combination is ready while one of its labels is in doubt.

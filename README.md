@@ -120,6 +120,13 @@ Advice for a combination with a label in doubt is `:in_doubt`, unless it needs a
 
 A held result counts against all its run's labels. If steel's last three runs were all in a tank that shifted, steel is in doubt too, and resetting the tank doesn't clear it. Nor does the tank's pilot with steel. Steel's next result that counts and isn't a pilot does, as in a tank that's already known.
 
+### Huge results
+With no limit, or once it's confirmed, a result counts however large it is. In the first example's process, the advice is what all the results that count justify, for results of **up to ±1e20**. That advice may itself be wild. Good results soon outweigh a huge one for their own combination, if one of its labels drifts, but other combinations can stay out of range.
+
+Results of up to ±1e30 are accepted, but the filter has only about 32 digits, so one beyond ±1e20 can leave the advice wrong, with no warning. **Withdraw it, or set a limit** so that it's held, and don't confirm it. It then leaves no trace.
+
+Wider spreads leave less room. As a measured rule of thumb, rounding can move an expected result by 1e-29 × the largest result × (1 + the widest spread / `noise`)². Keep that well below `noise`.
+
 ## What's proved
 The proofs cover which results count, in what order, and how the advice follows from the estimates. **That the estimates and their uncertainties are right is only tested.** Every ideal setting, expected result and surprise below depends on them.
 
@@ -155,6 +162,7 @@ Nothing is proved about whether the Kalman filter's numbers are the right ones.
 - The expected results, uncertainties and surprises in the verdicts, against the same model, with wild results, confirmations and limits. The doubts are compared with the model's too.
 - The order of `held_runs()`, and that labels are listed in the order that they first appeared.
 - That the estimates still agree with that model when the spreads are hundreds of millions of times the noise, including the guess for a pilot.
+- That results of up to ±1e20 leave every ideal setting right to within a millionth, or to nine digits if it's huge. That's against a filter with 115 decimal places, on random histories of the first example's process.
 - That a reset keeps the other uncertainties, to within a millionth of their size, with spreads of up to 1e9 times the noise. They're rounded anew, so their last digits may change.
 - That a simulated plant stays on target, and misses by as much as the uncertainty says. With a slipped decimal point in one result of 500, its typical miss is over 5, and under 0.62 with a limit of 4.
 - That the most extreme processes that are accepted still give sound answers, and that the wildest results leave every number finite.
@@ -179,7 +187,7 @@ A sheet repeats the runs just once, like a single late report for the earliest r
 | 30 | 1,000,000 | 6.7 s | 8.7 s | 0.09 ms | 0.36 ms |
 | 300 | 20,000 | 2.0 s | 5.0 s | 2.3 ms | 11 ms |
 
-A spread or a drift of over about 1,000 times the noise needs more digits, and takes about twice as long. Three things are much slower:
+Three things are much slower:
 - **A large backlog that's reported one by one.** With 20,000 waiting runs and 30 labels, that takes minutes. To catch up, or to import old records, give all the results to `report_sheet` in one call, which took 0.1 s.
 - **Ever more labels,** as when each lot of material is one. No label is ever dropped, and memory grows with the square of their number too. With 3,000 labels and 15,000 runs, it peaked at 1 GB, and loading took a minute.
 - **Many factors with many labels.** The exact pilot test is slow until the runs have connected the labels. Six factors of 100 labels each, combined at random, averaged 5 ms over their first 700 runs, or 60 ms with late results. With 160 labels each and late results, 1,500 runs took over three minutes.

@@ -10,25 +10,22 @@
 // keeps their starting variance, which may be 1e18 times the noise's, and that multiplies a sum of
 // entries of U that all but cancel. Rounding in those entries would move error from one such bias
 // to another with each measurement.
+//
+// A huge measurement needs those digits too. It leaves huge means that all but cancel, and it
+// multiplies whatever rounding is already in U. So floats won't do even while all is ordinary.
 
-import ./precise { Precise }
+import ./precise { Precise, PreciseList }
 
 pub data Estimate { mean: F64, variance: F64 }
 
 // The part of a column of U that's above the diagonal, and its entry in D.
-type Column { above: Frozen<List<Precise>>, variance: Precise }
-
-// Full precision takes several times as long, so the inner loop only uses it where it's needed.
-type Precision = float | full
-
-// Beside variances of up to this many times the noise's, a float's rounding is harmless.
-const max_ratio_for_floats = 1e6
+type Column { above: Frozen<PreciseList>, variance: Precise }
 
 const zero = Precise(0.0)
 const one = Precise(1.0)
 
 pub type Estimator {
-  pub readonly means: List<F64> = [],
+  pub readonly means: List<Precise> = [],
   columns: Frozen<List<Column>>,
   // Each bias's variance from drift since it was last measured. It's independent of all else, so it
   // can wait here, and a run that isn't measured needs no pass over the columns.
@@ -38,13 +35,14 @@ pub type Estimator {
   claim is_triangle(@columns)
 
 spec fn is_triangle(columns: [Column]) -> Bool {
-  every slot, column in columns { column.above.size == slot }
+  every slot, column in columns { column.above.size() == slot }
 }
 
 pub spec fn Estimator.has(self, slot: Int) -> Bool { 0 <= slot < @means.size }
 
-pub spec fn Estimator.mean_of(self, slots: [Int]) -> F64 {
-  slots.sum(slot => @means.get(slot) else 0.0)
+pub spec fn Estimator.mean_of(self, slots: [Int]) -> Precise {
+  last = slots.last() else return zero
+  @mean_of(slots[..slots.size - 1]).plus(@means.get(last) else zero)
 }
 
 pub fn Estimator.new() -> Estimator { Estimator { columns: Frozen.of([]) } }
@@ -52,7 +50,7 @@ pub fn Estimator.new() -> Estimator { Estimator { columns: Frozen.of([]) } }
 // Adds a bias that's expected to be zero, and returns its slot.
 pub fn Estimator.add(edit self, variance: F64) -> Int {
   slot = @means.size
-  @means.push(0.0)
+  @means.push(zero)
   @columns.edit_value(columns => columns.push(Column(slot, variance)))
   @drifts.push(0.0)
   slot
@@ -62,15 +60,15 @@ pub fn Estimator.add(edit self, variance: F64) -> Int {
 pub fn Estimator.estimate(self, slots: [Int]) -> Estimate {
   proved require every slot in slots { @has(slot) }
 
-  claim identical(result.mean, @mean_of(slots))
+  claim identical(result.mean, @mean_of(slots).rounded)
 
-  Estimate { mean: slots.sum(slot => @means[slot]), variance: @variance_of(slots) }
+  Estimate { mean: @total_mean(slots).rounded, variance: @variance_of(slots) }
 }
 
 pub fn Estimator.estimate_one(self, slot: Int) -> Estimate {
   proved require @has(slot)
 
-  Estimate { mean: @means[slot], variance: @variance_of([slot]) }
+  Estimate { mean: @means[slot].rounded, variance: @variance_of([slot]) }
 }
 
 pub fn Estimator.drift(edit self, slot: Int, variance: F64) {
@@ -80,24 +78,22 @@ pub fn Estimator.drift(edit self, slot: Int, variance: F64) {
 }
 
 // Learns from a measurement of the sum of the biases in some slots.
-pub fn Estimator.measure(edit self, slots: [Int], sum: F64, noise_variance: F64) {
+pub fn Estimator.measure(edit self, slots: [Int], sum: Precise, noise_variance: F64) {
   proved require every slot in slots { @has(slot) }
 
   claim @means.size == old @means.size
 
-  precision = @precision_for(noise_variance)
   for slot in slots {
     if @drifts[slot] == 0.0 { continue }
-    var direction = List.filled(slot + 1, zero)
-    direction[slot] = one
+    var direction = PreciseList.zeros(slot + 1)
+    direction.set(slot, one)
     drift = Precise(replace(edit @drifts[slot], 0.0))
-    @columns.edit_value(columns => add_variance(edit columns, direction, drift, precision))
+    @columns.edit_value(columns => add_variance(edit columns, direction, drift))
   }
 
-  (covariances, total) =
-    @columns.edit_value(columns => narrow(edit columns, slots, noise_variance, precision))
-  surprise = sum - slots.sum(slot => @means[slot])
-  for slot, edit mean in @means { mean += covariances[slot].rounded / total.rounded * surprise }
+  (covariances, total) = @columns.edit_value(columns => narrow(edit columns, slots, noise_variance))
+  correction = sum.minus(@total_mean(slots)).over(total)
+  for slot, edit mean in @means { mean = mean.plus_product(covariances.at(slot), correction) }
 }
 
 // Replaces a bias with one that's unrelated to it, as if that had just been added. The other biases
@@ -105,28 +101,36 @@ pub fn Estimator.measure(edit self, slots: [Int], sum: F64, noise_variance: F64)
 pub fn Estimator.restart(edit self, slot: Int, variance: F64) {
   proved require @has(slot)
 
-  claim @means.size == old @means.size and @means[slot] == 0.0
+  claim @means.size == old @means.size and @means[slot] == zero
   claim every other, mean in old @means { other == slot or identical(@means[other], mean) }
 
-  @means[slot] = 0.0
+  @means[slot] = zero
   @drifts[slot] = 0.0
   @columns.edit_value(columns => {
     for edit column in columns[slot + 1..] {
-      column.above.edit_value(above => { above[slot] = zero })
+      column.above.edit_value(above => above.set(slot, zero))
     }
 
     // The bias's own column also held some of the variance of earlier ones, which they have to
     // keep.
     removed = replace(edit columns[slot], Column(slot, variance))
-    add_variance(edit columns, removed.above.into_owned(), removed.variance, :full)
+    add_variance(edit columns, removed.above.into_owned(), removed.variance)
   })
 }
 
-fn Estimator.precision_for(self, noise_variance: F64) -> Precision {
-  limit = max_ratio_for_floats * noise_variance
-  is_wide =
-    @columns.any(column => column.variance.rounded > limit) or @drifts.any(drift => drift > limit)
-  if is_wide { :full } else { :float }
+fn Estimator.total_mean(self, slots: [Int]) -> Precise {
+  proved require every slot in slots { @has(slot) }
+
+  claim identical(result, @mean_of(slots))
+
+  var total = zero
+  for at, slot in slots {
+    invariant identical(total, @mean_of(slots[..at]))
+
+    total = total.plus(@means[slot])
+  }
+
+  total
 }
 
 fn Estimator.variance_of(self, slots: [Int]) -> F64 {
@@ -143,17 +147,17 @@ fn Estimator.variance_of(self, slots: [Int]) -> F64 {
 
 // The column of a bias that's independent of the earlier ones.
 fn Column.new(slot: Size, variance: F64) -> Column {
-  Column { above: Frozen.of(List.filled(slot, zero)), variance: Precise(variance) }
+  Column { above: Frozen.of(PreciseList.zeros(slot)), variance: Precise(variance) }
 }
 
 // Adds up this column of U over the rows in slots.
 fn Column.weight_of(self, slots: [Int]) -> Precise {
   proved require every slot in slots { slot >= 0 }
 
-  diagonal = @above.size
+  diagonal = @above.size()
   var weight = zero
   for slot in slots {
-    if slot < diagonal { weight = weight.plus(@above[slot]) }
+    if slot < diagonal { weight = weight.plus(@above.at(slot)) }
     if slot == diagonal { weight = weight.plus(one) }
   }
 
@@ -162,36 +166,24 @@ fn Column.weight_of(self, slots: [Int]) -> Precise {
 
 // Narrows the covariance for a measurement of the sum of some slots, by Bierman's update. Returns
 // each bias's covariance with the measurement, and the measurement's variance.
-fn narrow(
-  edit columns: [Column],
-  slots: [Int],
-  noise_variance: F64,
-  precision: Precision,
-) -> (List<Precise>, Precise) {
+fn narrow(edit columns: [Column], slots: [Int], noise_variance: F64) -> (PreciseList, Precise) {
   proved require is_triangle(columns) and every slot in slots { slot >= 0 }
 
-  claim is_triangle(columns) and result.0.size == columns.size
+  claim is_triangle(columns) and result.0.size() == columns.size
 
-  var covariances = List.filled(columns.size, zero), total = Precise(noise_variance)
+  var covariances = PreciseList.zeros(columns.size), total = Precise(noise_variance)
   for slot, edit column in columns {
     weight = column.weight_of(slots)
     if weight.is_zero() { continue }
     share = column.variance.times(weight)
     before = total
-    total = total.plus(share.times(weight))
+    total = total.plus_product(share, weight)
     column.variance = column.variance.times(before.over(total))
     column.above.edit_value(above => {
-      mix(
-        edit above,
-        edit covariances[..slot],
-        one,
-        weight.over(before).negated(),
-        share,
-        precision,
-      )
+      mix(edit above, edit covariances, weight.over(before).negated(), share)
     })
 
-    covariances[slot] = share
+    covariances.set(slot, share)
   }
 
   (covariances, total)
@@ -199,26 +191,21 @@ fn narrow(
 
 // Adds variance * direction * direction' to the covariance, by Gentleman's rotations. The direction
 // may leave out the zeros at its end.
-fn add_variance(
-  edit columns: [Column],
-  take direction: List<Precise>,
-  variance: Precise,
-  precision: Precision,
-) {
-  proved require is_triangle(columns) and direction.size <= columns.size
+fn add_variance(edit columns: [Column], take direction: PreciseList, variance: Precise) {
+  proved require is_triangle(columns) and direction.size() <= columns.size
 
   claim is_triangle(columns)
 
   var rest = direction, rest_variance = variance
-  for slot in reverse 0..rest.size {
-    weight = rest[slot]
+  for slot in reverse 0..rest.size() {
+    weight = rest.at(slot)
     if weight.is_zero() { continue }
     edit column = columns[slot]
     share = rest_variance.times(weight)
-    total = column.variance.plus(share.times(weight))
+    total = column.variance.plus_product(share, weight)
     kept = column.variance.over(total)
     column.above.edit_value(above => {
-      mix(edit above, edit rest[..slot], kept, share.over(total), weight.negated(), precision)
+      rotate(edit above, edit rest, kept, share.over(total), weight.negated())
     })
 
     column.variance = total
@@ -226,27 +213,36 @@ fn add_variance(
   }
 }
 
-// The inner loop of both updates, in which a column and a vector each take in some of the other.
+// The inner loop of Bierman's update, in which a column and the start of a vector each take in some
+// of the other.
 simd fn mix(
-  edit column: [Precise],
-  edit vector: [Precise],
+  edit column: PreciseList,
+  edit vector: PreciseList,
+  of_vector: Precise,
+  of_column: Precise,
+) {
+  require column.size() <= vector.size()
+
+  for i in 0..column.size() {
+    (c, v) = (column.at(i), vector.at(i))
+    column.set(i, c.plus_product(of_vector, v))
+    vector.set(i, v.plus_product(of_column, c))
+  }
+}
+
+// The same for Gentleman's rotations, where the column only keeps part of itself.
+simd fn rotate(
+  edit column: PreciseList,
+  edit vector: PreciseList,
   kept: Precise,
   of_vector: Precise,
   of_column: Precise,
-  precision: Precision,
 ) {
-  require column.size == vector.size
+  require column.size() <= vector.size()
 
-  match precision {
-    :float => for i in 0..column.size {
-      (c, v) = (column[i].rounded, vector[i].rounded)
-      column[i] = Precise(kept.rounded * c + of_vector.rounded * v)
-      vector[i] = Precise(v + of_column.rounded * c)
-    }
-    :full => for i in 0..column.size {
-      (c, v) = (column[i], vector[i])
-      column[i] = kept.times(c).plus(of_vector.times(v))
-      vector[i] = v.plus(of_column.times(c))
-    }
+  for i in 0..column.size() {
+    (c, v) = (column.at(i), vector.at(i))
+    column.set(i, kept.times(c).plus_product(of_vector, v))
+    vector.set(i, v.plus_product(of_column, c))
   }
 }

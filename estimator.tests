@@ -10,7 +10,7 @@ fn Estimate.is_near(self, mean: F64, variance: F64) -> Bool {
 
 test "an error is shared in proportion to each bias's variance" {
   var estimator = with_variances([6.0, 3.0, 5.0])
-  estimator.measure([0, 1], 20.0, 1.0)
+  estimator.measure([0, 1], Precise(20.0), 1.0)
   expect estimator.estimate([0]).is_near(12.0, 2.4)
   expect estimator.estimate([1]).is_near(6.0, 2.1)
   expect estimator.estimate([0, 1]).is_near(18.0, 0.9)
@@ -19,10 +19,10 @@ test "an error is shared in proportion to each bias's variance" {
 
 test "drift makes a later measurement count for more" {
   var estimator = with_variances([1.0])
-  estimator.measure([0], 2.0, 1.0)
+  estimator.measure([0], Precise(2.0), 1.0)
   estimator.drift(0, 2.5)
   expect estimator.estimate([0]).is_near(1.0, 3.0)
-  estimator.measure([0], 5.0, 1.0)
+  estimator.measure([0], Precise(5.0), 1.0)
   expect estimator.estimate([0]).is_near(4.0, 0.75)
 }
 
@@ -30,8 +30,8 @@ test "drift makes a later measurement count for more" {
 test "biases that start almost unknown don't swamp the noise" {
   var estimator = with_variances([1e18, 1e18, 1e18])
   for _ in 0..100 {
-    estimator.measure([0, 1], 7.0, 1.0)
-    estimator.measure([0, 2], 4.0, 1.0)
+    estimator.measure([0, 1], Precise(7.0), 1.0)
+    estimator.measure([0, 2], Precise(4.0), 1.0)
   }
 
   expect estimator.estimate([0, 1]).is_near(7.0, 0.01)
@@ -44,7 +44,7 @@ test "a restart leaves every other sum as it was" (sums: List<(Slot, Slot, i8)>,
   var estimator = with_variances([1.0, 4.0, 9.0, 16.0])
   for (a, b, sum) in sums {
     estimator.drift(a, 0.1)
-    if a != b { estimator.measure([a, b], F64(sum), 0.5) }
+    if a != b { estimator.measure([a, b], Precise(F64(sum)), 0.5) }
   }
 
   before = copy estimator

@@ -7,6 +7,7 @@ import ./blind_spots { BlindSpots }
 import ./estimator { Estimate, Estimator }
 import ./increments { Setting }
 import ./inference { determine_sum, label_at, run_slots, run_sum, slot_in }
+import ./precise { Precise }
 import ./process { Process }
 import ./sums { Mix, Sum, mixed, sum_of }
 
@@ -116,7 +117,7 @@ fn Knowledge.apply_run(edit self, process: Process, run: Run) {
 
   slots = @use_labels(process, run.labels)
   measured = run.measured else return
-  error = measured - process.unbiased_result(F64(run.setting))
+  error = Precise(measured).minus(Precise(process.unbiased_result(F64(run.setting))))
   @measure(slots, error, process.noise.powi(2))
 }
 
@@ -151,7 +152,7 @@ fn Knowledge.use_labels(edit self, process: Process, names: [Text]) -> List<Int>
   slots
 }
 
-fn Knowledge.measure(edit self, slots: [Int], error: F64, noise_variance: F64) {
+fn Knowledge.measure(edit self, slots: [Int], error: Precise, noise_variance: F64) {
   proved require every slot in slots { @estimator.has(slot) }
 
   claim identical(@labels, old @labels)
@@ -273,7 +274,7 @@ pub spec fn Knowledge.keeps_other_means(self, before: Knowledge, label: Label) -
 
 // The bias that's expected of a run with these labels.
 pub spec fn Knowledge.next_mean(self, process: Process, names: [Text]) -> F64 {
-  @estimator.mean_of(known_slots(process, @labels, names, process.factors.size))
+  @estimator.mean_of(known_slots(process, @labels, names, process.factors.size)).rounded
 }
 
 // The common slot, and those of a run's first few labels, apart from any that are new.

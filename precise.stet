@@ -18,10 +18,21 @@ pub inline fn Precise.plus(self, other: Precise) -> Precise {
   corrected(sum, lost + (@rest + other.rest))
 }
 
+pub inline fn Precise.minus(self, other: Precise) -> Precise { @plus(other.negated()) }
+
 pub inline fn Precise.times(self, other: Precise) -> Precise {
   product = @rounded * other.rounded
   lost = @rounded.mul_add(other.rounded, -product)
   corrected(product, @rounded.mul_add(other.rest, @rest.mul_add(other.rounded, lost)))
+}
+
+// Adds a * b in fewer operations than times and plus would take. The answer is good to
+// 32 digits of the larger of this number and the product.
+pub inline fn Precise.plus_product(self, a: Precise, b: Precise) -> Precise {
+  sum = @rounded + a.rounded * b.rounded  // With mul_add here, the next steps would be inexact.
+  from_product = sum - @rounded
+  lost = (@rounded - (sum - from_product)) + a.rounded.mul_add(b.rounded, -from_product)
+  corrected(sum, lost + a.rounded.mul_add(b.rest, a.rest.mul_add(b.rounded, @rest)))
 }
 
 pub inline fn Precise.over(self, other: Precise) -> Precise {
@@ -34,4 +45,27 @@ pub inline fn Precise.over(self, other: Precise) -> Precise {
 inline fn corrected(first: F64, correction: F64) -> Precise {
   rounded = first + correction
   Precise { rounded, rest: correction - (rounded - first) }
+}
+
+// A list of precise numbers. Their halves are kept apart, so that a loop over them needs no
+// shuffles to use vector instructions.
+pub type PreciseList { rounded: List<F64>, rests: List<F64> } where rests.size == rounded.size
+
+pub fn PreciseList.zeros(size: Size) -> PreciseList {
+  PreciseList { rounded: List.filled(size, 0.0), rests: List.filled(size, 0.0) }
+}
+
+pub inline fn PreciseList.size(self) -> Size { @rounded.size }
+
+pub inline fn PreciseList.at(self, index: Int) -> Precise {
+  proved require 0 <= index < @size()
+
+  Precise { rounded: @rounded[index], rest: @rests[index] }
+}
+
+pub inline fn PreciseList.set(edit self, index: Int, number: Precise) {
+  proved require 0 <= index < @size()
+
+  @rounded[index] = number.rounded
+  @rests[index] = number.rest
 }

@@ -26,6 +26,20 @@ test "sums, products and quotients are good to 30 digits" (seed: u32) {
   expect a.plus(a.negated()).is_zero()
 }
 
+test "adding a product is good to 30 digits, even if they all but cancel" (seed: u32) {
+  var rng = random.new(seed)
+  a = draw(edit rng)
+  b = draw(edit rng)
+  c = if each(false, true) {
+    draw(edit rng)
+  } else {
+    a.times(b).times(Precise(each(-1.0, -0.999, 0.4, 3.0)))
+  }
+
+  larger = max((a.rounded * b.rounded).abs(), c.rounded.abs())
+  expect exactly(a, b, c, c.plus_product(a, b)).abs() <= 1e-30 * larger
+}
+
 test "what a float would lose is still there when the rest cancels" {
   expect Precise(1e18).plus(Precise(1.0)).plus(Precise(-1e18)) == Precise(1.0)
 }
