@@ -88,7 +88,9 @@ sheet = [
 controller.report_sheet(sheet) catch refusal { Console.print("{refusal}") }
 ```
 
-The entries are taken from first to last, by the rules of `report`. So a result that its run already has does nothing, and a sheet can safely be sent again. A wild result is accepted and held, so look at `held_runs()` afterwards.
+The entries are taken from first to last, by the rules of `report`. So a result that its run already has does nothing. A wild result is accepted and held, so look at `held_runs()` afterwards.
+
+**When you withdraw a result, mend its sheet too,** by correcting or removing the entry. Otherwise sending the sheet again brings the result back, as a single report would, or is refused if the run has a different one by then.
 
 If an entry would be refused, **nothing in the sheet is reported,** so correct it and send the whole sheet again. The call fails with a `RefusedEntry`, which has the first such entry's `place`, counting from 1, and the `problem` that `report` would give. Its message says both, as in "entry 4 of the sheet: run job 1 already has a different result". That other result may be on record, or earlier in the same sheet.
 
@@ -106,7 +108,7 @@ A higher limit lets larger mistakes through: up to the limit times the run's unc
 
 ### When a result is held
 Reporting it still succeeds, so look at `verdict(name)` afterwards, or at `held_runs()`. Then check the record, or measure again.
-- **If it's wrong,** `withdraw` it and `report` the right one. If there's no right one to be had, leave it held, or withdraw it so that it can't count later or add to a doubt.
+- **If it's wrong,** `withdraw` it, `report` the right one, and mend any sheet that has it. If there's no right one to be had, leave it held, or withdraw it so that it can't count later or add to a doubt.
 - **If it's right,** and later runs should learn from it, `confirm` it. A held pilot leaves its combination in need of a pilot until you do, or until another one counts.
 - **If it disagrees with a pilot,** check the pilot too. Little is known before a pilot, so a wrong one can count, and the good results after it are then held. Withdraw the pilot's result, and they're judged again.
 

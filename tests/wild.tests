@@ -373,6 +373,20 @@ test "a sheet may be empty, out of run order, or sent again" {
   expect shop.to_json() == before and before == after_three_jobs().to_json()
 }
 
+test "a sheet that's sent again brings back a withdrawn result" {
+  var shop = after_three_jobs()
+  for job in 4..=5 { shop.plate(job, "C", "steel", none) }
+  with_slip = sheet([(4, 32.0), (5, 23.0)])
+  shop.report_sheet(with_slip)
+  shop.withdraw("job 4")
+  expect shop.advice("C", "steel") == "ready at 44"
+
+  shop.report_sheet(sheet([(5, 23.0)]))
+  expect shop.advice("C", "steel") == "ready at 44"
+  shop.report_sheet(with_slip)
+  expect shop.held_runs() == ["job 5"] and shop.advice("C", "steel") == "ready at 26"
+}
+
 test "a sheet may repeat a result" {
   var shop = awaiting_three_jobs()
   shop.report_sheet(sheet([(1, 26.0), (3, 23.5), (1, 26.0)]))
