@@ -98,13 +98,15 @@ If an entry would be refused, **nothing in the sheet is reported,** so correct i
 A result's *surprise* is the result minus the expected one, divided by the uncertainty of that, including noise. It's judged in its run's place, by the earlier results that count. If the surprise, either way, is more than the limit, the result is *held*: it stays on record, but teaches nothing. Later results are judged afresh whenever an earlier one arrives, is withdrawn or is confirmed, so a verdict can change.
 
 ### Choosing a limit
-Start with `controller.set_limit(4.0)`. If the process is described well and its noise is normal, this is how often a good result is held:
+Start with `controller.set_limit(4.0)`. If the process is described well, its noise is normal, and **it drifts slowly,** by no more than about a fifth of the noise in a run, this is how often a good result is held:
 
 | Limit | 2 | 3 | 4 | 5 |
 |-|-|-|-|-|
 | One result in about | 22 | 370 | 16,000 | 1,700,000 |
 
-A higher limit lets larger mistakes through: up to the limit times the run's uncertainty. The limit applies to the whole history, so you can try one, look at `held_runs()`, and change it again with nothing lost. If many good results are held, `noise`, a `drift` or a `spread` is probably too small. With a `noise` of a third of the real scatter, a limit of 4 holds about one result in five.
+With faster drift, a low limit holds more. A held result may be a real drift that's then not learned, so the next is likelier to be held too. With a drift equal to the noise, a limit of 2 held one good result in 15, and with three times the noise, one in 12, with over 100 in a row. There a limit of 3 held one in 290, and a limit of 4 stayed near the table, at one in 13,000.
+
+A higher limit lets larger mistakes through: up to the limit times the run's uncertainty. The limit applies to the whole history, so you can try one, look at `held_runs()`, and change it again with nothing lost. If a limit of 4 holds many good results, `noise`, a `drift` or a `spread` is probably too small, or `gain` is wrong. With a `noise` of a third of the real scatter, a limit of 4 holds about one result in five.
 
 ### When a result is held
 Reporting it still succeeds, so look at `verdict(name)` afterwards, or at `held_runs()`. Then check the record, or measure again.
@@ -167,6 +169,7 @@ Nothing is proved about whether the Kalman filter's numbers are the right ones.
 - That results of up to ±1e20 leave every ideal setting right to within a millionth, or to nine digits if it's huge. That's against a filter with 115 decimal places, on random histories of the first example's process.
 - That a reset keeps the other uncertainties, to within a millionth of their size, with spreads of up to 1e9 times the noise. They're rounded anew, so their last digits may change.
 - That a simulated plant stays on target, and misses by as much as the uncertainty says. With a slipped decimal point in one result of 500, its typical miss is over 5, and under 0.62 with a limit of 4.
+- How often a limit of 2 holds good results, with slow and fast drift. The figures for other limits are only calculated or measured.
 - That the most extreme processes that are accepted still give sound answers, and that the wildest results leave every number finite.
 - That a file is refused if it's cut short or has a misspelled field. There's no checksum, so a changed number that's still valid is accepted.
 

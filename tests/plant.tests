@@ -80,6 +80,28 @@ test "with a limit, slipped decimal points leave production on target" {
   expect miss_despite_typos(4.0, seed) < 0.62
 }
 
+// Of how many results one is held, when they all follow the process exactly.
+fn results_for_each_held(limit: F64, drift_over_noise: F64) -> F64 {
+  drift = drift_over_noise * plant.noise
+  var controller =
+    Controller(Process { ..plant, factors: [Factor { name: "machine", spread: 3.0, drift }] })
+  var rng = random.new(1), bias = 0.0
+  controller.set_limit(limit)
+  for run in 0..40_000 {
+    bias += drift * rng.normal()
+    controller.start_run("{run}", ["M1"], 0)
+    controller.report("{run}", plant.baseline + bias + plant.noise * rng.normal())
+  }
+
+  F64(controller.events().size) / F64(controller.held_runs().size)
+}
+
+test "a limit of 2 holds good results as often as the README says" {
+  set_time_limit(120s)
+  (drift_over_noise, expected) = each((0.0, 22.0), (0.2, 22.0), (1.0, 15.0), (3.0, 12.0))
+  expect results_for_each_held(2.0, drift_over_noise).is_near(expected, 0.15 * expected)
+}
+
 fn root_mean_square(xs: [F64]) -> F64 { (xs.sum(x => x * x) / F64(xs.size)).sqrt() }
 
 // The results have no noise here, so any error beyond the assumed noise comes from rounding.
