@@ -111,8 +111,7 @@ pub fn Estimator.restart(edit self, slot: Int, variance: F64) {
       column.above.edit_value(above => above.set(slot, zero))
     }
 
-    // The bias's own column also held some of the variance of earlier ones, which they have to
-    // keep.
+    // The bias's own column also held some of the earlier ones' variance, which they have to keep.
     removed = replace(edit columns[slot], Column(slot, variance))
     add_variance(edit columns, removed.above.into_owned(), removed.variance)
   })

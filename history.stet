@@ -305,6 +305,8 @@ fn replay(
   for at in start..events.size {
     // The replay starts from a snapshot that the change had no part in.
     invariant follows_from(knowledge, process, limit, events[..at])
+
+    // The doubts keep step with the knowledge, which says whether the next run is a pilot.
     invariant has_tracked(doubts, process, limit, events[..at])
     invariant every earlier in 0..at {
       identical(verdicts[earlier], last_verdict(process, limit, events[..earlier + 1]))

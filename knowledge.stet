@@ -139,6 +139,8 @@ fn Knowledge.use_labels(edit self, process: Process, names: [Text]) -> List<Int>
     invariant slots.size == 1 + at
       and slots[0] == 0
       and every slot in slots { @estimator.has(slot) }
+
+    // Adding a label never moves the slots of the earlier ones.
     invariant every i in 0..at {
       @labels.has(label_at(process, names, i))
         and slots[1 + i] == slot_in(@labels, label_at(process, names, i))
