@@ -125,11 +125,19 @@ Advice for a combination with a label in doubt is `:in_doubt`, unless it needs a
 A held result counts against all its run's labels. If steel's last three runs were all in a tank that shifted, steel is in doubt too, and resetting the tank doesn't clear it. Nor does the tank's pilot with steel. Steel's next result that counts and isn't a pilot does, as in a tank that's already known.
 
 ### Huge results
-With no limit, or once it's confirmed, a result counts however large it is. In the first example's process, the advice is what all the results that count justify, for results of **up to ±1e20**. That advice may itself be wild. Good results soon outweigh a huge one for their own combination, if one of its labels drifts, but other combinations can stay out of range.
+With no limit, or once it's confirmed, a result counts however large it is. In the first example's process, the advice is what all the results that count justify, for results of **up to ±1e20**. That advice may itself be wild. Since tanks drift, a few hundred good results outweigh a huge one for their own combination, but other combinations can stay out of range.
 
 Results of up to ±1e30 are accepted, but the filter has only about 32 digits, so one beyond ±1e20 can leave the advice wrong, with no warning. **Withdraw it, or set a limit** so that it's held, and don't confirm it. It then leaves no trace.
 
 Wider spreads leave less room. As a measured rule of thumb, rounding can move an expected result by 1e-29 × the largest result × (1 + the widest spread / `noise`)². Keep that well below `noise`.
+
+## Limits to work around
+- **Advice that asks for a pilot names no doubts.** Look at `labels_in_doubt()` before you run one.
+- **A pilot on a machine that has shifted, before its reset is recorded, puts the shift on the new label.** Withdraw the pilot's result, even if you've since recorded the reset.
+- **A reset can't be undone or dated back, and a run's labels and setting can't be corrected.** Record a reset before the machine's next run. When two labels are in doubt, try each with another partner that needs no pilot, before you reset one. If a run was recorded wrongly, withdraw its result, or leave it unreported.
+- **Only labels fall into doubt,** so a process with no factors never does. Watch `held_runs()`, or give it a factor with a single label.
+- **A sheet can only be withdrawn a run at a time,** which is slow for a large one. Save with `to_json()` first, so that you can load that instead.
+- **A wrong `gain` isn't flagged.** With a limit, it has good results held. If the surprises follow the setting, measure the gain again, and make a new controller with it.
 
 ## What's proved
 The proofs cover which results count, in what order, and how the advice follows from the estimates. **That the estimates and their uncertainties are right is only tested.** Every ideal setting, expected result and surprise below depends on them.
@@ -140,7 +148,7 @@ The rules hold for calls that return, and rely on the claims of Stet's own libra
   - whether you confirm a result, or set the limit, before or after a report, a confirmation, a reset or the start of a run
 - **Sheets.** A sheet is accepted exactly when reporting its entries one by one would be. It then gives the same record, and so the same verdicts, doubts and advice. Otherwise its refusal has the place and the problem of the first report that would be refused. A sheet never replaces a result that's on record, and never drops a confirmation. The refusal's message is only tested, and the speed is only measured.
 - **Held results.** A result is held exactly when there's a limit, its surprise either way is more than that, and it isn't confirmed. Every estimate, uncertainty, setting and pilot flag is exactly what a controller with no limit gives, if it was never told the held results. `held_runs()` has just the held runs.
-- **Doubts.** `labels_in_doubt()` has just the labels whose last three results are all held, among the runs started since the label's last reset, passing over pilots that count. Starting a pilot that's asked for, and reporting it at once, never ends a doubt. A combination with a label in doubt is never `:ready`. Unless it needs a pilot, it's `:in_doubt`, and names just those labels, in the order of the factors. With no limit, nothing is held or in doubt.
+- **Doubts.** `labels_in_doubt()` has just the labels whose last three results are all held, among the runs started since the label's last reset, passing over pilots that count. Starting a pilot that's asked for, and reporting it at once, never ends a doubt. A late one can, since the later runs are then judged afresh. A combination with a label in doubt is never `:ready`. Unless it needs a pilot, it's `:in_doubt`, and names just those labels, in the order of the factors. With no limit, nothing is held or in doubt.
 - **Pilots.** Here a run is measured if it has a result that counts. A pilot is asked for exactly when the combination's total bias can't be worked out by adding and subtracting multiples or fractions of the measured runs (inference.stet). A label that's reset counts as a new one from then on. That holds for any number of factors, labels and runs. So:
   - A label needs a pilot if it's new, if none of its runs is measured, or if no run that started after its last reset is.
   - A combination that has been measured needs no pilot, until one of its own labels is reset, or the result is withdrawn or comes to be held.
@@ -174,25 +182,27 @@ Nothing is proved about whether the Kalman filter's numbers are the right ones.
 - That a file is refused if it's cut short or has a misspelled field. There's no checksum, so a changed number that's still valid is accepted.
 
 ## Size and speed
-The whole history is kept, at about 650 bytes a run at the peak of a save and load, and loading applies it all again. A result takes time in proportion to the square of the number of labels, and a late one also repeats the runs since its own, and up to twice as many before it. bench/main.stet measured these times for recommending, starting and reporting one run, with three factors:
+The whole history is kept, at about 650 bytes a run at the peak of a save and load, and loading applies it all again. A result takes time in proportion to the square of the number of labels, and a late one also repeats the runs since its own, and up to twice as many before it. A run with no result costs very little. bench/main.stet measured these times for recommending, starting and reporting one run, with three factors:
 
 | Labels in all | Runs | Prompt results | Up to 50 runs late | Saving and loading |
 |-:|-:|-:|-:|-:|
-| 30 | 1,000,000 | 0.01 ms | 0.06 ms | 5 s |
-| 300 | 20,000 | 0.14 ms | 1.2 ms | 1.8 s |
-| 1,000 | 3,000 | 1.8 ms | 13 ms | 3.3 s |
+| 30 | 1,000,000 | 0.01 ms | 0.1 ms | 9 s |
+| 300 | 20,000 | 0.2 ms | 2.2 ms | 4 s |
+| 1,000 | 3,000 | 1.9 ms | 19 ms | 6 s |
 
-A limit makes little difference to those times. Changing it applies the whole history again, and confirming or withdrawing a result repeats the runs since then, like a late report. Either took up to about 2 s with the million runs above. `held_runs()` looks at every run, and took 10 to 40 ms there.
+bench/sampled.stet times a shop with 1,001 labels that measures one in 50 of its 200,000 runs. Starting them all took 0.2 s, a sheet of their results 2 s, and saving and loading 5 s. `stet test --scripts` runs it, and fails if it's many times slower.
 
-A sheet repeats the runs just once, like a single late report for the earliest run that it gives a new result. Entries that are already on record are only looked up, however old they are. These times are for shuffled sheets, on a slower machine than those above:
+A limit makes little difference to those times. Changing it applies the whole history again, and confirming or withdrawing a result repeats the runs since then, like a late report. Either takes up to a few seconds with the million runs above. `held_runs()` looks at every run, and took 10 to 40 ms there.
+
+A sheet repeats the runs just once, like a single late report for the earliest run that it gives a new result. Entries that are already on record are only looked up, however old they are. These times are for shuffled sheets:
 
 | Labels in all | Runs | A sheet of every run | Loading | A sheet of the last 10 | Those 10, one by one |
 |-:|-:|-:|-:|-:|-:|
-| 30 | 20,000 | 0.07 s | 0.11 s | 0.05 ms | 0.21 ms |
-| 30 | 1,000,000 | 6.7 s | 8.7 s | 0.09 ms | 0.36 ms |
-| 300 | 20,000 | 2.0 s | 5.0 s | 2.3 ms | 11 ms |
+| 30 | 20,000 | 0.12 s | 0.17 s | 0.06 ms | 0.23 ms |
+| 30 | 1,000,000 | 4.1 s | 7.0 s | 0.06 ms | 0.24 ms |
+| 300 | 20,000 | 1.7 s | 3.3 s | 1.4 ms | 5.4 ms |
 
 Three things are much slower:
 - **A large backlog that's reported one by one.** With 20,000 waiting runs and 30 labels, that takes minutes. To catch up, or to import old records, give all the results to `report_sheet` in one call, which took 0.1 s.
-- **Ever more labels,** as when each lot of material is one. No label is ever dropped, and memory grows with the square of their number too. With 3,000 labels and 15,000 runs, it peaked at 1 GB, and loading took a minute.
+- **Ever more labels,** as when each lot of material is one. No label is ever dropped, and memory grows with the square of their number too. With 3,000 labels and 15,000 results, it peaked at about 1 GB, and loading took up to four minutes.
 - **Many factors with many labels.** The exact pilot test is slow until the runs have connected the labels. Six factors of 100 labels each, combined at random, averaged 5 ms over their first 700 runs, or 60 ms with late results. With 160 labels each and late results, 1,500 runs took over three minutes.
