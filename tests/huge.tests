@@ -1,11 +1,32 @@
-// Huge results in the README's plating shop, against a textbook Kalman filter with 115 decimal
-// places. The model in model.tests uses floats, so it would lose the same digits as a faulty
-// package.
+// Huge results that count, in the README's plating shop.
 
 import big { Integer }
 import offsets { Controller, Label }
 import random
-import ./wild { plating }
+import ./plating { advice, after_three_jobs, plate, plating }
+
+test "with no limit, good results outweigh a huge one" {
+  var shop = after_three_jobs()
+  shop.set_limit(none)
+  plate(edit shop, 4, "A", "steel", each(1e16, 1e17, 1e18, 1e20, -1e20))
+  for job in 5..505 { plate(edit shop, job, "A", "steel", 26.0) }
+  if each(false, true) { shop = Controller.from_json(shop.to_json()) }
+
+  expect advice(shop, "A", "steel") == "ready at 38"
+  expect shop.recommend(["A", "steel"], 25.0).best_guess().ideal_setting.is_near(38.0, 0.001)
+}
+
+// By then, only tank A's drift can explain the result.
+test "a huge result after a long stretch in one tank spares the other" {
+  var shop = after_three_jobs()
+  shop.set_limit(none)
+  for job in 4..504 { plate(edit shop, job, "A", "steel", 26.0) }
+  plate(edit shop, 504, "A", "steel", 1e20)
+  expect advice(shop, "B", "steel") == "ready at 43" and advice(shop, "B", "brass") == "ready at 39"
+}
+
+// The other tests compare the package with a textbook Kalman filter that has 115 decimal places.
+// The model in model.tests uses floats, so it would lose the same digits as a faulty package.
 
 // A number is kept as a whole count of 2 to the power of minus this.
 const fraction_bits = 384
