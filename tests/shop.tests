@@ -114,11 +114,25 @@ fn Shop.step_with_limits(edit self) {
   if @rng.chance(0.1) { @confirm() }
 }
 
-fn busy_shop(factor_count: FactorCount, seed: u32) -> Shop {
+// What happens in a busy shop. With limits, it also has results held and confirmed.
+table Day     | steps: Int {
+  plain       | 80
+  with_limits | 120
+}
+
+fn busy_shop(factor_count: FactorCount, seed: u32, day: Day) -> Shop {
   var shop = Shop(factor_count, seed)
-  for _ in 0..80 { shop.step() }
+  for _ in 0..day.steps {
+    match day {
+      :plain => shop.step()
+      :with_limits => shop.step_with_limits()
+    }
+  }
+
   shop
 }
+
+// These compare the package with the model.
 
 fn Shop.check_advice(self, labels: [Text]) {
   advice = @controller.recommend(labels, 31.0)
@@ -171,27 +185,6 @@ fn agrees(bias: Bias?, expected: (F64, F64)?) -> Bool {
     and found.uncertainty.is_near(variance.sqrt(), 1e-9)
 }
 
-test "the advice agrees with the model's" (factor_count: FactorCount, seed: u32) {
-  var shop = Shop(factor_count, seed)
-  for _ in 0..80 {
-    shop.step()
-    labels = shop.pick_labels()
-    shop.check_advice(labels)
-  }
-}
-
-test "each bias and its uncertainty agree with the model's" (factor_count: FactorCount, seed: u32) {
-  var shop = Shop(factor_count, seed)
-  for _ in 0..80 {
-    shop.step()
-    expect agrees(shop.controller.common_bias(), shop.model.common_bias())
-    label = shop.pick_label()
-    shop.check_bias(label)
-  }
-
-  for label in shop.controller.labels() { shop.check_bias(label) }
-}
-
 fn Shop.check_verdicts(self) {
   var held = List<Text>()
   for run, expected in @model.verdicts() {
@@ -214,6 +207,27 @@ fn is_like(found: Verdict, expected: Verdict) -> Bool {
   }
 }
 
+test "the advice agrees with the model's" (factor_count: FactorCount, seed: u32) {
+  var shop = Shop(factor_count, seed)
+  for _ in 0..80 {
+    shop.step()
+    labels = shop.pick_labels()
+    shop.check_advice(labels)
+  }
+}
+
+test "each bias and its uncertainty agree with the model's" (factor_count: FactorCount, seed: u32) {
+  var shop = Shop(factor_count, seed)
+  for _ in 0..80 {
+    shop.step()
+    expect agrees(shop.controller.common_bias(), shop.model.common_bias())
+    label = shop.pick_label()
+    shop.check_bias(label)
+  }
+
+  for label in shop.controller.labels() { shop.check_bias(label) }
+}
+
 test "the verdicts and their effects agree with the model's" (
   factor_count: FactorCount,
   seed: u32,
@@ -224,27 +238,6 @@ test "the verdicts and their effects agree with the model's" (
     shop.check_verdicts()
     labels = shop.pick_labels()
     shop.check_advice(labels)
-  }
-}
-
-fn busy_shop_with_limits(factor_count: FactorCount, seed: u32) -> Shop {
-  var shop = Shop(factor_count, seed)
-  for _ in 0..120 { shop.step_with_limits() }
-  shop
-}
-
-test "a held result teaches nothing" (factor_count: FactorCount, seed: u32) {
-  var shop = busy_shop_with_limits(factor_count, seed)
-  var untold = copy shop.controller
-  untold.set_limit(none)
-  for name in shop.controller.held_runs() { untold.withdraw(name) }
-
-  expect untold.common_bias() == shop.controller.common_bias()
-  for label in untold.labels() { expect untold.bias(label) == shop.controller.bias(label) }
-  for _ in 0..10 {
-    labels = shop.pick_labels()
-    (a, b) = (untold.recommend(labels, 31.0), shop.controller.recommend(labels, 31.0))
-    expect a.best_guess() == b.best_guess() and (a is :needs_pilot(_)) == (b is :needs_pilot(_))
   }
 }
 
@@ -263,89 +256,6 @@ test "doubts come and go as the model's do" {
   }
 
   expect 0 < doubts < 140
-}
-
-// Loading sets the limit first, and applies each result in turn.
-test "the order of the calls leaves no trace" (factor_count: FactorCount, seed: u32) {
-  var shop = busy_shop_with_limits(factor_count, seed)
-  restored = Controller.from_json(shop.controller.to_json())
-  expect restored.limit() == shop.model.limit and restored.events() == shop.controller.events()
-  expect restored.labels_in_doubt() == shop.controller.labels_in_doubt()
-  for run in 0..shop.run_count {
-    expect restored.verdict("{run}") == shop.controller.verdict("{run}")
-  }
-
-  for _ in 0..10 {
-    labels = shop.pick_labels()
-    expect restored.recommend(labels, 31.0) == shop.controller.recommend(labels, 31.0)
-  }
-}
-
-// Most entries are new or repeat their run's result, and a few would be refused.
-fn Shop.pick_sheet(edit self) -> List<Entry> {
-  results = List.filled_by(@run_count, run => {
-    @controller.run("{run}")?.measured else (30.0 + 5.0 * @rng.normal())
-  })
-
-  size = @rng.below(10)
-  List.filled_by(size, _ => {
-    run = @rng.below(@run_count)
-    Entry {
-      name: if @rng.chance(0.02) { "unknown" } else { "{run}" },
-      measured: match @rng.below(40) {
-        0 => F64.infinity()
-        1 | 2 => 300.0
-        else => results[run]
-      },
-    }
-  })
-}
-
-// Returns false if the sheet is refused.
-fn Shop.check_sheet(edit self, sheet: [Entry]) -> Bool {
-  before = copy @controller
-  var singly = copy @controller
-  for at, entry in sheet {
-    singly.report(entry.name, entry.measured) catch expected {
-      expect @controller.report_sheet(sheet) fails RefusedEntry { place, problem }
-        and place == at + 1
-        and problem == expected
-      @check_same_as(before)
-      return false
-    }
-  }
-
-  @controller.report_sheet(sheet)
-  @check_same_as(singly)
-  for entry in sheet {
-    @model.report(entry.name.to_int() else panic("no such run"), entry.measured)
-  }
-
-  true
-}
-
-fn Shop.check_same_as(edit self, other: Controller) {
-  expect @controller.to_json() == other.to_json()
-  expect @controller.labels_in_doubt() == other.labels_in_doubt()
-  for run in 0..@run_count {
-    expect @controller.verdict("{run}") == other.verdict("{run}")
-  }
-
-  labels = @pick_labels()
-  expect @controller.recommend(labels, 31.0) == other.recommend(labels, 31.0)
-}
-
-test "a sheet is like its entries one by one" (factor_count: FactorCount, seed: u32) {
-  var shop = Shop(factor_count, seed), accepted = 0
-  while accepted < 10 {
-    for _ in 0..2 { shop.step_with_limits() }
-    for _ in 0..2 { shop.start_run() }
-    sheet = shop.pick_sheet()
-    accepted += Int(shop.check_sheet(sheet))
-    shop.check_verdicts()
-    labels = shop.pick_labels()
-    shop.check_advice(labels)
-  }
 }
 
 // Multiplies the spreads that are chosen. The baseline's comes after the factors'.
@@ -421,8 +331,26 @@ test "a shop with many labels agrees with the model" {
   expect shop.run_count > 200 and 40 <= pilots <= 160
 }
 
+// These compare the package with itself, after other calls.
+
+// Expects another controller to have the same record, and to give the same answers to the last bit.
+fn Shop.check_same_as(edit self, other: Controller) {
+  expect @controller.process() == other.process() and @controller.limit() == other.limit()
+  expect @controller.events() == other.events() and @controller.to_json() == other.to_json()
+  expect @controller.labels_in_doubt() == other.labels_in_doubt()
+  for label in other.labels() { expect @controller.bias(label) == other.bias(label) }
+  for run in 0..@run_count {
+    expect @controller.verdict("{run}") == other.verdict("{run}")
+  }
+
+  for _ in 0..10 {
+    labels = @pick_labels()
+    expect @controller.recommend(labels, 31.0) == other.recommend(labels, 31.0)
+  }
+}
+
 test "prompt and shuffled reports give the same bits" (factor_count: FactorCount, seed: u32) {
-  var shop = busy_shop(factor_count, seed)
+  var shop = busy_shop(factor_count, seed, :plain)
   var prompt = Controller(shop.controller.process())
   for event in shop.controller.events() {
     match event {
@@ -434,15 +362,40 @@ test "prompt and shuffled reports give the same bits" (factor_count: FactorCount
     }
   }
 
-  for label in prompt.labels() { expect prompt.bias(label) == shop.controller.bias(label) }
+  shop.check_same_as(prompt)
+}
+
+// Loading sets the limit first, and applies each result in turn.
+test "the order of the calls leaves no trace" (factor_count: FactorCount, seed: u32) {
+  var shop = busy_shop(factor_count, seed, :with_limits)
+  restored = Controller.from_json(shop.controller.to_json())
+  expect restored.limit() == shop.model.limit
+  shop.check_same_as(restored)
+}
+
+test "a saved controller reads back with the same bits" (factor_count: FactorCount, seed: u32) {
+  var shop = busy_shop(factor_count, seed, :plain)
+  restored = Controller.from_json(shop.controller.to_json())
+  shop.check_same_as(restored)
+}
+
+test "a held result teaches nothing" (factor_count: FactorCount, seed: u32) {
+  var shop = busy_shop(factor_count, seed, :with_limits)
+  var untold = copy shop.controller
+  untold.set_limit(none)
+  for name in shop.controller.held_runs() { untold.withdraw(name) }
+
+  expect untold.common_bias() == shop.controller.common_bias()
+  for label in untold.labels() { expect untold.bias(label) == shop.controller.bias(label) }
   for _ in 0..10 {
     labels = shop.pick_labels()
-    expect prompt.recommend(labels, 31.0) == shop.controller.recommend(labels, 31.0)
+    (a, b) = (untold.recommend(labels, 31.0), shop.controller.recommend(labels, 31.0))
+    expect a.best_guess() == b.best_guess() and (a is :needs_pilot(_)) == (b is :needs_pilot(_))
   }
 }
 
 test "a reset changes no advice for other machines" (factor_count: FactorCount, seed: u32) {
-  var shop = busy_shop(factor_count, seed)
+  var shop = busy_shop(factor_count, seed, :plain)
   machine = shop.controller.labels().keys()[0]
   var serviced = copy shop.controller
   serviced.reset(machine)
@@ -462,11 +415,58 @@ test "a reset changes no advice for other machines" (factor_count: FactorCount, 
   }
 }
 
-test "a saved controller reads back with the same bits" (factor_count: FactorCount, seed: u32) {
-  var shop = busy_shop(factor_count, seed)
-  restored = Controller.from_json(shop.controller.to_json())
-  expect restored.process() == shop.controller.process()
-  expect restored.events() == shop.controller.events()
-  labels = shop.pick_labels()
-  expect restored.recommend(labels, 31.0) == shop.controller.recommend(labels, 31.0)
+// Most entries are new or repeat their run's result, and a few would be refused.
+fn Shop.pick_sheet(edit self) -> List<Entry> {
+  results = List.filled_by(@run_count, run => {
+    @controller.run("{run}")?.measured else (30.0 + 5.0 * @rng.normal())
+  })
+
+  size = @rng.below(10)
+  List.filled_by(size, _ => {
+    run = @rng.below(@run_count)
+    Entry {
+      name: if @rng.chance(0.02) { "unknown" } else { "{run}" },
+      measured: match @rng.below(40) {
+        0 => F64.infinity()
+        1 | 2 => 300.0
+        else => results[run]
+      },
+    }
+  })
+}
+
+// Returns false if the sheet is refused.
+fn Shop.check_sheet(edit self, sheet: [Entry]) -> Bool {
+  before = copy @controller
+  var singly = copy @controller
+  for at, entry in sheet {
+    singly.report(entry.name, entry.measured) catch expected {
+      expect @controller.report_sheet(sheet) fails RefusedEntry { place, problem }
+        and place == at + 1
+        and problem == expected
+      @check_same_as(before)
+      return false
+    }
+  }
+
+  @controller.report_sheet(sheet)
+  @check_same_as(singly)
+  for entry in sheet {
+    @model.report(entry.name.to_int() else panic("no such run"), entry.measured)
+  }
+
+  true
+}
+
+test "a sheet is like its entries one by one" (factor_count: FactorCount, seed: u32) {
+  var shop = Shop(factor_count, seed), accepted = 0
+  while accepted < 10 {
+    for _ in 0..2 { shop.step_with_limits() }
+    for _ in 0..2 { shop.start_run() }
+    sheet = shop.pick_sheet()
+    accepted += Int(shop.check_sheet(sheet))
+    shop.check_verdicts()
+    labels = shop.pick_labels()
+    shop.check_advice(labels)
+  }
 }
