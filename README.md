@@ -190,7 +190,7 @@ The whole history is kept, at about 650 bytes a run at the peak of a save and lo
 | 300 | 20,000 | 0.2 ms | 2.2 ms | 4 s |
 | 1,000 | 3,000 | 1.9 ms | 19 ms | 6 s |
 
-bench/sampled.stet times a shop with 1,001 labels that measures one in 50 of its 200,000 runs. Starting them all took 0.2 s, a sheet of their results 2 s, and saving and loading 5 s. `stet test --scripts` runs it, and fails if it's many times slower.
+tests/sampled.stet times a shop with 1,001 labels that measures one in 50 of its 200,000 runs. Starting them all took 0.2 s, a sheet of their results 2 s, and saving and loading 5 s. `stet test --scripts` runs it, and fails if it's many times slower.
 
 A limit makes little difference to those times. Changing it applies the whole history again, and confirming or withdrawing a result repeats the runs since then, like a late report. Either takes up to a few seconds with the million runs above. `held_runs()` looks at every run, and took 10 to 40 ms there.
 

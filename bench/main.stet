@@ -3,6 +3,7 @@
 
 import offsets { Controller, Entry, Factor, Increments, Label, Process }
 import random
+import ./timing { timed }
 
 const plant = Process {
   factors: [
@@ -86,12 +87,6 @@ fn time_sheets(run_count: Int, label_count: Int, limit: F64?) {
 
     Console.print("  {together / rounds} for the last {size}, and {singly / rounds} one by one")
   }
-}
-
-fn timed<E>(work: fn() fails E) -> Duration fails E {
-  start = Clock.monotonic()
-  work()
-  Clock.monotonic() - start
 }
 
 fn main() -> u8 {

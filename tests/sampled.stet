@@ -1,6 +1,8 @@
 // Times large shops that measure only some of their runs, and panics if one is too slow.
+// test/sampled.sh builds and runs this.
 
 import offsets { Controller, Entry, Factor, Increments, Process }
+import /bench/timing { timed }
 
 const process = Process {
   factors: [
@@ -94,12 +96,6 @@ fn check_time<E>(task: Str, allowed: Duration, work: fn() fails E) fails E {
   taken = timed(work)
   Console.print("{task} took {taken}, of {allowed} allowed")
   if taken > allowed { panic("{task} is too slow") }
-}
-
-fn timed<E>(work: fn() fails E) -> Duration fails E {
-  start = Clock.monotonic()
-  work()
-  Clock.monotonic() - start
 }
 
 fn main() {
