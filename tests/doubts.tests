@@ -1,7 +1,9 @@
 // When a label falls into doubt, and what ends that.
 
-import offsets { Controller, Label }
-import ./plating { advice, after_tank_a_shifts, after_three_jobs, doubts, plate, status, tank_a }
+import offsets { Controller, Label, Process }
+import ./plating {
+  advice, after_tank_a_shifts, after_three_jobs, doubts, plate, plating, status, tank_a,
+}
 
 test "three held results in a row put a label in doubt, until one among them counts" {
   var shop = after_tank_a_shifts()
@@ -68,4 +70,39 @@ test "late results from before a reset put no doubt on the serviced label" {
   shop.reset(tank_a)
   for job in 4..=6 { shop.report("job {job}", 99.0) }
   expect doubts(shop) == ["steel"]
+}
+
+test "a result that counts clears its own labels, and no others" {
+  var shop = after_three_jobs()
+  for job in 4..=6 { plate(edit shop, job, "A", "steel", 29.0) }
+  expect doubts(shop) == ["A", "steel"] and advice(shop, "B", "steel") == "steel in doubt at 43"
+
+  plate(edit shop, 7, "B", "steel", 23.5)
+  expect doubts(shop) == ["A"]
+  expect advice(shop, "B", "steel") == "ready at 43"
+  expect advice(shop, "A", "steel") == "A in doubt at 38"
+}
+
+test "a pairing whose own results are all held needn't be in doubt" {
+  var shop = after_three_jobs()
+  for job in 4..16 by 3 {
+    plate(edit shop, job, "B", "brass", 28.5)
+    plate(edit shop, job + 1, "B", "steel", 23.5)
+    plate(edit shop, job + 2, "A", "brass", 28.0)
+  }
+
+  expect shop.held_runs() == ["job 4", "job 7", "job 10", "job 13"]
+  expect doubts(shop).is_empty() and advice(shop, "B", "brass") == "ready at 39"
+}
+
+test "a process with no factors has no label to doubt" {
+  var shop = Controller(Process { ..plating, factors: [] })
+  shop.set_limit(4.0)
+  for at, measured in [26.0, 29.0, 29.0, 29.0] {
+    shop.start_run("job {at + 1}", [], 40)
+    shop.report("job {at + 1}", measured)
+  }
+
+  expect shop.held_runs() == ["job 2", "job 3", "job 4"] and doubts(shop).is_empty()
+  expect shop.recommend([], 25.0) is :ready(next) and next.setting == 38
 }

@@ -1,9 +1,9 @@
-// Huge results that count, in the README's plating shop.
+// Huge results in the README's plating shop.
 
 import big { Integer }
 import offsets { Controller, Label }
 import random
-import ./plating { advice, after_three_jobs, plate, plating }
+import ./plating { advice, after_three_jobs, plate, plating, status, uncertainty }
 
 test "with no limit, good results outweigh a huge one" {
   var shop = after_three_jobs()
@@ -23,6 +23,17 @@ test "a huge result after a long stretch in one tank spares the other" {
   for job in 4..504 { plate(edit shop, job, "A", "steel", 26.0) }
   plate(edit shop, 504, "A", "steel", 1e20)
   expect advice(shop, "B", "steel") == "ready at 43" and advice(shop, "B", "brass") == "ready at 39"
+}
+
+test "the hugest result leaves no trace once it's withdrawn, even if it was confirmed" {
+  var shop = after_three_jobs()
+  plate(edit shop, 4, "A", "steel", 1e30)
+  expect shop.held_runs() == ["job 4"] and advice(shop, "A", "steel") == "ready at 38"
+
+  shop.confirm("job 4")
+  shop.withdraw("job 4")
+  expect status(shop, 4) == "awaited"
+  expect advice(shop, "A", "steel") == "ready at 38" and uncertainty(shop, "A", "steel") == "0.15"
 }
 
 // The other tests compare the package with a textbook Kalman filter that has 115 decimal places.

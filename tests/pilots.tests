@@ -1,4 +1,4 @@
-// How pilots are held, and what they do to doubts.
+// Pilots that are held or withdrawn, and what pilots do to doubts.
 
 import offsets { Controller }
 import ./plating { advice, after_three_jobs, doubts, plate, sheet, status, tank_a }
@@ -92,4 +92,18 @@ test "whether a run is a pilot follows the earlier results, however late they co
   expect doubts(shop).is_empty()
   shop.withdraw("job 4")
   expect doubts(shop) == ["A"]
+}
+
+test "withdrawing a pilot from before a reset brings back the need for one" {
+  var shop = after_three_jobs()
+  plate(edit shop, 4, "A", "copper", 29.0)
+  shop.reset(tank_a)
+  plate(edit shop, 5, "A", "steel", 29.0)
+  expect shop.held_runs().is_empty()
+  expect advice(shop, "B", "copper") == "ready at 37"
+    and advice(shop, "A", "steel") == "ready at 32"
+
+  shop.withdraw("job 4")
+  expect advice(shop, "B", "copper") == "pilot at 42"
+    and advice(shop, "A", "steel") == "ready at 32"
 }

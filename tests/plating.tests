@@ -62,6 +62,11 @@ pub fn advice(shop: Controller, tank: Str, metal: Str, target: F64 = 25.0) -> Te
   }
 }
 
+// The uncertainty in the result of a run that follows the advice.
+pub fn uncertainty(shop: Controller, tank: Str, metal: Str) -> Text {
+  shop.recommend([tank, metal], 25.0).best_guess().result_uncertainty.to_fixed(2)
+}
+
 // A job's verdict and its surprise.
 pub fn status(shop: Controller, job: Int, places: Size = 2) -> Text {
   match shop.verdict("job {job}") else panic("no such job") {
@@ -77,3 +82,9 @@ pub fn comparison(shop: Controller, job: Int) -> Comparison {
 }
 
 pub fn doubts(shop: Controller) -> List<Text> { shop.labels_in_doubt().map(label => label.name) }
+
+// The message that a call is refused with.
+pub fn refusal<E: Shown>(call: fn() fails E) -> Text {
+  call() catch problem { return "{problem}" }
+  "accepted"
+}

@@ -1,7 +1,7 @@
 // Reporting many results at once.
 
 import offsets { Controller, RefusedEntry }
-import ./plating { advice, after_three_jobs, plate, plating, sheet, status, tank_a }
+import ./plating { advice, after_three_jobs, plate, plating, refusal, sheet, status, tank_a }
 
 fn awaiting_three_jobs() -> Controller {
   var shop = Controller(plating)
@@ -111,11 +111,22 @@ test "a sheet is refused for its first bad entry, with a single report's problem
 }
 
 test "a sheet that contradicts itself reports nothing, and its message says where and why" {
-  var shop = awaiting_three_jobs(), message = ""
-  shop.report_sheet(sheet([(1, 26.0), (1, 26.0), (3, 23.5), (1, 26.5), (99, 25.0)])) catch refusal {
-    message = "{refusal}"
-  }
-
-  expect message == "entry 4 of the sheet: run job 1 already has a different result"
+  var shop = awaiting_three_jobs()
+  entries = sheet([(1, 26.0), (1, 26.0), (3, 23.5), (1, 26.5), (99, 25.0)])
+  expect refusal(() => shop.report_sheet(entries))
+    == "entry 4 of the sheet: run job 1 already has a different result"
   expect shop.to_json() == awaiting_three_jobs().to_json() and status(shop, 1) == "awaited"
+}
+
+test "an old sheet is refused once one of its results has been corrected" {
+  var shop = after_three_jobs()
+  plate(edit shop, 4, "A", "steel", none)
+  plate(edit shop, 5, "B", "steel", none)
+  shop.report_sheet(sheet([(4, 260.0), (5, 23.6)]))
+  for job in 4..=5 { shop.withdraw("job {job}") }
+  shop.report("job 4", 26.1)
+
+  expect refusal(() => shop.report_sheet(sheet([(5, 23.6), (4, 260.0)])))
+    == "entry 2 of the sheet: run job 4 already has a different result"
+  expect status(shop, 5) == "awaited" and status(shop, 4) == "counted 0.70"
 }
