@@ -5,6 +5,8 @@ pub module
 
 must only panic explicitly
 
+part results, saving, specs/offsets
+
 import json { Json }
 import ./doubts { labels_of }
 import ./estimator { Estimate }
@@ -472,10 +474,6 @@ fn as_bias(known: Estimate) -> Bias {
   Bias { estimate: known.mean, uncertainty: known.variance.sqrt() }
 }
 
-// Only what the user said is saved, so a damaged file can't hold estimates that don't fit its runs.
-data Saved { process: Process, limit: F64? = none, events: List<Event> }
-Saved is Json { is_saved = true }
-
 // Writes the process, the limit and the whole history, including the runs that still await results.
 pub fn Controller.to_json(self) -> Text {
   claim json.spells(result, Saved {
@@ -504,30 +502,6 @@ pub fn Controller.from_json(text: [u8]) -> Controller fails Problem {
   restore(saved.process, saved.limit, saved.events)
 }
 
-fn restore(take description: Process, limit: F64?, take events: List<Event>) -> Controller
-    fails Problem {
-  claim succeeds == can_restore(old description, limit, old events)
-  claim if succeeds {
-    identical(result.process(), old description)
-      and identical(result.limit(), limit)
-      and identical(result.events(), old events)
-  }
-
-  var controller = Controller(description)
-  controller.set_limit(limit)
-  for at, event in take events {
-    invariant identical(controller.process(), old description)
-    invariant identical(controller.events(), (old events)[..at])
-
-    match take event {
-      :run(run) => controller.add_run(run)
-      :reset(label) => controller.reset(label)
-    }
-  }
-
-  controller
-}
-
 fn Controller.add_run(edit self, take run: Run) fails Problem {
   claim succeeds
     == ((old run).labels.size == @process().factors.size
@@ -543,180 +517,7 @@ fn Controller.add_run(edit self, take run: Run) fails Problem {
   @history.add(:run(run))
 }
 
-// Checks a whole sheet, and returns the results that aren't on record, by their runs' positions.
-fn Controller.new_results(self, sheet: [Entry]) -> Map<Size, F64> fails RefusedEntry {
-  claim succeeds == @accepts(sheet, sheet.size)
-  claim if fails refusal { @is_first_refusal(sheet, refusal) }
-  claim if succeeds { @are_new_results(result, sheet, sheet.size) }
-
-  var results = Map<Size, F64>()
-  for at, entry in sheet {
-    invariant @accepts(sheet, at) and @are_new_results(results, sheet, at)
-
-    is_new = @is_new_result(entry.name, entry.measured, pending: results) catch problem {
-      fail RefusedEntry { place: at + 1, problem }
-    }
-
-    if is_new { results[@positions[entry.name]] = entry.measured }
-  }
-
-  results
-}
-
-// The rules for reporting a result. Those that are pending, earlier in the same sheet, are treated
-// as if they were on record.
-fn Controller.is_new_result(self, name: Str, measured: F64, pending: Map<Size, F64> = Map()) -> Bool
-    fails Problem {
-  if not is_usable(measured) { fail :unusable_number(measured) }
-  position = @positions.get(name) else fail :unknown_run(name)
-  :run(run) = @history.events[position] else never
-  earlier = run.measured else pending.get(position) else return true
-  if earlier != measured { fail :already_reported(name) }
-  false
-}
-
-fn Controller.set_result(edit self, name: Str, measured: F64?, is_confirmed: Bool) {
-  proved require @positions.has(name)
-  proved require if measured is some(value) { is_usable(value) } else { not is_confirmed }
-
-  run = @run(name) else never
-  @history.revise(@positions[name], :run(Run { ..run, measured, is_confirmed }))
-}
-
 fn Controller.check_labels(self, labels: [Text]) fails Problem {
   expected = @process().factors.size
   if labels.size != expected { fail :wrong_label_count(expected, labels.size) }
-}
-
-// These definitions are only for the claims above.
-
-// The runs and resets, as if the results that are held had never been reported.
-pub spec fn Controller.counted_events(self) -> [Event] {
-  history.counted(@process(), @limit(), @events())
-}
-
-pub spec fn Controller.in_doubt_among(self, labels: [Label]) -> [Label] {
-  history.in_doubt_among(@process(), @limit(), @events(), labels)
-}
-
-spec fn Controller.has_added(self, before: Controller, event: Event) -> Bool {
-  identical(@process(), before.process())
-    and identical(@limit(), before.limit())
-    and identical(@events(), before.events() + [event])
-}
-
-// The named run has this result, and no other event has changed or moved.
-spec fn Controller.has_set_result(
-  self,
-  before: Controller,
-  name: Str,
-  measured: F64?,
-  is_confirmed: Bool,
-) -> Bool {
-  identical(@process(), before.process())
-    and identical(@limit(), before.limit())
-    and @events().size == before.events().size
-    and every at, event in before.events() {
-      if event is :run(run) and run.name == name {
-        identical(@events()[at], :run(Run { ..run, measured, is_confirmed }))
-      } else {
-        identical(@events()[at], event)
-      }
-    }
-}
-
-// The result that a run has after a sheet's first few entries, which is the first that it's given.
-spec fn result_after(run: Run, sheet: [Entry], count: Int) -> F64? {
-  claim run.measured is none or identical(result, run.measured)
-
-  if count <= 0 or count > sheet.size { return run.measured }
-  earlier = result_after(run, sheet, count - 1)
-  if earlier is none and sheet[count - 1].name == run.name {
-    sheet[count - 1].measured
-  } else {
-    earlier
-  }
-}
-
-// What's wrong with an entry, once those before it have been reported.
-spec fn Controller.problem_at(self, sheet: [Entry], at: Int) -> Problem? {
-  Entry { name, measured } = try sheet.get(at)
-  if not is_usable(measured) { return :unusable_number(measured) }
-  run = @run(name) else return :unknown_run(name)
-  earlier = try result_after(run, sheet, at)
-  if earlier == measured { none } else { :already_reported(name) }
-}
-
-pub spec fn Controller.accepts(self, sheet: [Entry], count: Int) -> Bool {
-  every at in 0..count { @problem_at(sheet, at) is none }
-}
-
-pub spec fn Controller.is_first_refusal(self, sheet: [Entry], refusal: RefusedEntry) -> Bool {
-  @accepts(sheet, refusal.place - 1)
-    and @problem_at(sheet, refusal.place - 1) is some(problem)
-    and identical(problem, refusal.problem)
-}
-
-// The runs have the results of a sheet's first few entries, and nothing else has changed or moved.
-pub spec fn Controller.has_reported(self, before: Controller, sheet: [Entry], count: Int) -> Bool {
-  identical(@process(), before.process())
-    and identical(@limit(), before.limit())
-    and @events().size == before.events().size
-    and every at, event in before.events() {
-      if event is :run(run) {
-        identical(@events()[at], :run(Run { ..run, measured: result_after(run, sheet, count) }))
-      } else {
-        identical(@events()[at], event)
-      }
-    }
-}
-
-spec fn Controller.are_new_results(
-  self,
-  results: Map<Size, F64>,
-  sheet: [Entry],
-  count: Int,
-) -> Bool {
-  (every at, measured in results { @events().get(at) is some(:run(_)) and is_usable(measured) })
-    and every at, event in @events() {
-      if event is :run(run) {
-        identical(
-          results.get(at),
-          if run.measured is none { result_after(run, sheet, count) } else { none },
-        )
-      }
-    }
-}
-
-spec fn Advice.is_same_but_for_uncertainty(self, other: Advice) -> Bool {
-  (a, b) = (@best_guess(), other.best_guess())
-  (self is :ready(_)) == (other is :ready(_))
-    and (self is :needs_pilot(_)) == (other is :needs_pilot(_))
-    and (self is :out_of_range(_)) == (other is :out_of_range(_))
-    and (if self is :in_doubt(_, labels) { other is :in_doubt(_, others) and labels == others })
-    and a.setting == b.setting
-    and identical(a.ideal_setting, b.ideal_setting)
-    and identical(a.expected_result, b.expected_result)
-}
-
-spec fn has_usable_result(event: Event) -> Bool {
-  if event is :run(run) {
-    if run.measured is some(measured) { measured.abs() <= 1e30 } else { not run.is_confirmed }
-  }
-}
-
-spec fn is_usable_limit(limit: F64?) -> Bool {
-  if limit is some(most) { 1.0 <= most <= 1e30 }
-}
-
-// Whether some calls could have led to this limit and these events.
-spec fn can_restore(description: Process, limit: F64?, events: [Event]) -> Bool {
-  description.is_sound()
-    and is_usable_limit(limit)
-    and history.is_possible(description, events)
-    and every at, event in events {
-      has_usable_result(event) and every earlier in 0..at {
-        not (event is :run(a) and events[earlier] is :run(b) and a.name == b.name)
-      }
-    }
 }
