@@ -5,7 +5,7 @@ pub module
 
 must only panic explicitly
 
-part results, saving, specs/offsets
+part results, saving, specs/offsets, proofs/offsets
 
 import json { Json }
 import ./doubts { labels_of }
@@ -386,60 +386,7 @@ pub fn Controller.reset(edit self, label: Label) fails Problem {
   // If a misspelled name were accepted, the real machine would keep its old bias unnoticed.
   if not @labels().has(label) { fail :unknown_label(label) }
   @history.add(:reset(label))
-  prove identical(@counted_events(), (old self).counted_events() + [:reset(label)])
-  prove every labels: List<Text> {
-    if is_among(@process(), labels, label) {
-      not determine(@process(), @labels(), @counted_events(), labels)
-    }
-  } by {
-    inference.by_last_event(
-      @process(),
-      @labels(),
-      @counted_events(),
-      inference.run_sum(@process(), @labels(), labels),
-    )
-  }
-
-  prove every labels: List<Text> {
-    if labels.size == @process().factors.size and not is_among(@process(), labels, label) {
-      @in_doubt_among(labels_of(@process(), labels))
-        == (old self).in_doubt_among(labels_of(@process(), labels))
-    }
-  } by {
-    history.reset_keeps_doubts(
-      @process(),
-      @limit(),
-      (old self).events(),
-      label,
-      labels_of(@process(), labels),
-    )
-  }
-
-  prove every labels: List<Text> {
-    if labels.size == @process().factors.size and not is_among(@process(), labels, label) {
-      identical(
-        @history.knowledge.next_mean(@process(), labels),
-        (old self).history.knowledge.next_mean(@process(), labels),
-      )
-        and determine(@process(), @labels(), @counted_events(), labels)
-          == determine(@process(), @labels(), (old self).counted_events(), labels)
-    }
-  } by {
-    knowledge.keeps_next_mean(
-      (old self).history.knowledge,
-      @history.knowledge,
-      @process(),
-      label,
-      labels,
-    )
-    inference.has_no_other_slot(@process(), @labels(), labels, label)
-    inference.by_last_event(
-      @process(),
-      @labels(),
-      @counted_events(),
-      inference.run_sum(@process(), @labels(), labels),
-    )
-  }
+  proof effects_of_reset(old self, self, label)
 }
 
 // Every label that a run has had, in the order that they first appeared.

@@ -1,0 +1,61 @@
+// Why a reset calls for a pilot of the combinations that have its label, and spares the others.
+
+part of offsets
+
+proof fn effects_of_reset(before: Controller, after: Controller, label: Label) {
+  spec description = after.process()
+
+  require before.labels().has(label) and after.has_added(before, :reset(label))
+  require after.history.knowledge.keeps_other_means(before.history.knowledge, label)
+
+  claim identical(after.counted_events(), before.counted_events() + [:reset(label)])
+  claim every labels: List<Text> {
+    if is_among(description, labels, label) {
+      not determine(description, after.labels(), after.counted_events(), labels)
+    }
+  } by {
+    inference.by_last_event(
+      description,
+      after.labels(),
+      after.counted_events(),
+      inference.run_sum(description, after.labels(), labels),
+    )
+  }
+
+  claim every labels: List<Text> {
+    if labels.size == description.factors.size and not is_among(description, labels, label) {
+      after.in_doubt_among(labels_of(description, labels))
+        == before.in_doubt_among(labels_of(description, labels))
+    }
+  } by {
+    history.reset_keeps_doubts(
+      description,
+      after.limit(),
+      before.events(),
+      label,
+      labels_of(description, labels),
+    )
+  }
+
+  claim every labels: List<Text> {
+    if labels.size == description.factors.size and not is_among(description, labels, label) {
+      identical(
+        after.history.knowledge.next_mean(description, labels),
+        before.history.knowledge.next_mean(description, labels),
+      )
+        and determine(description, after.labels(), after.counted_events(), labels)
+          == determine(description, after.labels(), before.counted_events(), labels)
+    }
+  } by {
+    knowledge.keeps_next_mean(
+      before.history.knowledge, after.history.knowledge, description, label, labels,
+    )
+    inference.has_no_other_slot(description, after.labels(), labels, label)
+    inference.by_last_event(
+      description,
+      after.labels(),
+      after.counted_events(),
+      inference.run_sum(description, after.labels(), labels),
+    )
+  }
+}
