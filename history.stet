@@ -13,6 +13,9 @@ import ./knowledge { Event, Knowledge, Label, Run, still_fits, was_run }
 import ./process { Process }
 import ./verdicts { Verdict, judge, suits, without_result }
 
+// All that can change about a run once it has started.
+pub data Outcome { measured: F64?, is_confirmed: Bool = false }
+
 // What was known just before the event at this position. One is taken for every event, so the large
 // parts of a Knowledge and of Doubts are Frozen, and are only copied by an event that changes them.
 type Snapshot { position: Size, knowledge: Knowledge, doubts: Doubts }
@@ -60,9 +63,13 @@ pub spec fn are_alike(a: Event, b: Event) -> Bool {
   identical(a, b) or (a is :run(x) and b is :run(y) and identical(x.labels, y.labels))
 }
 
-// With no result to give, the event stays as it is.
-pub spec fn with_result(event: Event, measured: F64?) -> Event {
-  if event is :run(run) and measured is not none { :run(Run { ..run, measured }) } else { event }
+// With no outcome to give, the event stays as it is.
+pub spec fn with_outcome(event: Event, outcome: Outcome?) -> Event {
+  if event is :run(run) and outcome is some(Outcome { measured, is_confirmed }) {
+    :run(Run { ..run, measured, is_confirmed })
+  } else {
+    event
+  }
 }
 
 spec fn follows_from(knowledge: Knowledge, process: Process, limit: F64?, events: [Event]) -> Bool {
@@ -210,35 +217,22 @@ pub fn History.add(edit self, take event: Event) {
   @snapshots.retain(snapshot => is_worth_keeping(snapshot.position, @events.size))
 }
 
-// Replaces a past event, but never changes which labels were run or reset.
-pub fn History.revise(edit self, position: Size, take event: Event) {
-  require position < @events.size
-  proved require are_alike(@events[position], event)
-
-  claim identical(@events, (old @events)[..position] + [old event] + (old @events)[position + 1..])
-  claim identical(@process, old @process) and identical(@limit, old @limit)
-
-  @snapshots.retain(snapshot => snapshot.position <= position)
-  @events[position] = event
-  (@knowledge, @doubts) = replay(@process, @limit, @events, edit @verdicts, edit @snapshots)
-}
-
-// Gives results to the runs at some positions, and replays just once, from the earliest of them.
-pub fn History.set_results(edit self, results: Map<Size, F64>) {
-  proved require every position, _ in results { @events.get(position) is some(:run(_)) }
+// Gives new outcomes to the runs at some positions, and replays just once, from the earliest.
+pub fn History.set_outcomes(edit self, outcomes: Map<Size, Outcome>) {
+  proved require every position, _ in outcomes { @events.get(position) is some(:run(_)) }
 
   claim identical(@process, old @process) and identical(@limit, old @limit)
   claim @events.size == (old @events).size and every at, event in old @events {
-    identical(@events[at], with_result(event, results.get(at)))
+    identical(@events[at], with_outcome(event, outcomes.get(at)))
   }
 
-  if results.is_empty() { return }
+  if outcomes.is_empty() { return }
   spec before = @events
-  earliest = write_results(edit @events, results)
+  earliest = write_outcomes(edit @events, outcomes)
   proof alike_is_possible(@process, before, @events)
   prove every at in 0..=earliest { identical(@events[..at], before[..at]) }
-  @snapshots.retain(snapshot => snapshot.position <= earliest)
-  (@knowledge, @doubts) = replay(@process, @limit, @events, edit @verdicts, edit @snapshots)
+  (@knowledge, @doubts) =
+    replay(@process, @limit, @events, earliest, edit @verdicts, edit @snapshots)
 }
 
 pub fn History.set_limit(edit self, limit: F64?) {
@@ -246,45 +240,58 @@ pub fn History.set_limit(edit self, limit: F64?) {
   claim identical(@events, old @events) and identical(@process, old @process)
 
   @limit = limit
-  @snapshots.clear()
-  (@knowledge, @doubts) = replay(@process, @limit, @events, edit @verdicts, edit @snapshots)
+  (@knowledge, @doubts) = replay(@process, @limit, @events, 0, edit @verdicts, edit @snapshots)
 }
 
 // Returns the earliest of the positions.
-fn write_results(edit events: [Event], results: Map<Size, F64>) -> Size {
-  proved require every position, _ in results { position < events.size }
+fn write_outcomes(edit events: [Event], outcomes: Map<Size, Outcome>) -> Size {
+  proved require every position, _ in outcomes { position < events.size }
 
-  claim every at, event in old events { identical(events[at], with_result(event, results.get(at))) }
-  claim result <= events.size and every at in 0..result { not results.has(at) }
+  claim every at, event in old events {
+    identical(events[at], with_outcome(event, outcomes.get(at)))
+  }
+
+  claim result <= events.size and every at in 0..result { not outcomes.has(at) }
 
   var earliest = events.size
-  for position, measured in results {
+  for position, outcome in outcomes {
     invariant every at, event in old events {
-      identical(events[at], if _rest.has(at) { event } else { with_result(event, results.get(at)) })
+      identical(
+        events[at],
+        if _rest.has(at) { event } else { with_outcome(event, outcomes.get(at)) },
+      )
     }
 
-    invariant every at in 0..earliest { _rest.has(at) or not results.has(at) }
+    invariant every at in 0..earliest { _rest.has(at) or not outcomes.has(at) }
 
-    if edit events[position] is :run(run) { run.measured = measured }
+    if edit events[position] is :run(run) {
+      (run.measured, run.is_confirmed) = (outcome.measured, outcome.is_confirmed)
+    }
+
     earliest = min(earliest, position)
   }
 
   earliest
 }
 
-// Judges and applies the events from the last snapshot on, and returns what's known at the end.
+// Drops the snapshots that a change has made stale, and judges and applies the events from the last
+// one that's left. Returns what's known at the end.
 fn replay(
   process: Process,
   limit: F64?,
   events: [Event],
+  first_changed: Size,
   edit verdicts: [Verdict?],
   edit snapshots: List<Snapshot>,
 ) -> (Knowledge, Doubts) {
   proved require process.is_sound()
     and is_possible(process, events)
     and verdicts.size == events.size
-  proved require every snapshot in snapshots { snapshot.fits(process, limit, events) }
-  proved require every at in 0..(snapshots.last()?.position else 0) {
+  proved require every snapshot in snapshots {
+    snapshot.position > first_changed or snapshot.fits(process, limit, events)
+  }
+
+  proved require first_changed <= events.size and every at in 0..first_changed {
     identical(verdicts[at], last_verdict(process, limit, events[..at + 1]))
       and suits(verdicts[at], events[at], limit)
   }
@@ -297,6 +304,7 @@ fn replay(
       and suits(verdict, events[at], limit)
   }
 
+  snapshots.retain(snapshot => snapshot.position <= first_changed)
   var start = 0, knowledge = Knowledge(process), doubts = Doubts()
   if snapshots.pop() is some(snapshot) {
     (start, knowledge, doubts) = (snapshot.position, snapshot.knowledge, snapshot.doubts)

@@ -16,6 +16,12 @@ fn event_at(position: Int, measured: F64?) -> Event {
   :run(Run { name: "{position}", labels: ["M{position % 3}"], setting: 0, measured })
 }
 
+// Gives results to the runs at some positions. A reset has no result to change.
+fn History.revise(edit self, results: [(Size, F64?)]) {
+  runs = results.filter(((position, _)) => @events[position] is :run(_))
+  @set_outcomes(Map.of(runs, ((position, measured)) => (position, Outcome { measured })))
+}
+
 type Step = add | revise(u8, i8?)
 
 test "revising an event is like having had it from the start" (steps: List<Step>) {
@@ -26,7 +32,7 @@ test "revising an event is like having had it from the start" (steps: List<Step>
       :add => history.add(event_at(history.events.size, none))
       :revise(pick, measured) => {
         position = Int(pick) % history.events.size
-        history.revise(position, event_at(position, measured.map(n => F64(n))))
+        history.revise([(position, measured.map(n => F64(n)))])
       }
     }
   }
@@ -41,10 +47,8 @@ test "there are few snapshots, and always one that's near enough" {
   var history = History(shop)
   for size in 1..=300 {
     history.add(event_at(size - 1, none))
-    if size % 3 == 0 { history.revise(size / 2, event_at(size / 2, 1.0)) }
-    if size % 7 == 5 {
-      history.set_results(Map.of_pairs([(size - 1, 2.0), (size / 14 * 7, 3.0)]))
-    }
+    if size % 3 == 0 { history.revise([(size / 2, 1.0)]) }
+    if size % 7 == 5 { history.revise([(size - 1, 2.0), (size / 14 * 7, 3.0)]) }
 
     expect history.snapshots.size <= size.bit_width()
     for position in 0..size {

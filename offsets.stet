@@ -10,7 +10,7 @@ part results, saving, specs/offsets, proofs/offsets
 import json { Json }
 import ./doubts { labels_of }
 import ./estimator { Estimate }
-import ./history { History }
+import ./history { History, Outcome }
 import ./increments { in_units }
 import ./inference { determine }
 import ./knowledge { is_among, was_run }
@@ -290,7 +290,9 @@ pub fn Controller.report(edit self, name: Str, measured: F64) fails Problem {
     identical(self, old self)
   }
 
-  if @is_new_result(name, measured) { @set_result(name, measured, is_confirmed: false) }
+  var outcomes = Map<Size, Outcome>()
+  @collect_result(edit outcomes, name, measured)
+  @history.set_outcomes(outcomes)
 }
 
 // Reports each entry, from first to last, as `report` would, but judges the history again only
@@ -311,7 +313,7 @@ pub fn Controller.report_sheet(edit self, sheet: [Entry]) fails RefusedEntry {
     }
   }
 
-  @history.set_results(@new_results(sheet))
+  @history.set_outcomes(@collect_sheet(sheet))
 }
 
 // Makes a run's result count, however surprising it is or later becomes.
@@ -325,7 +327,7 @@ pub fn Controller.confirm(edit self, name: Str) fails Problem {
 
   run = @run(name) else fail :unknown_run(name)
   measured = run.measured else fail :no_result(name)
-  if not run.is_confirmed { @set_result(name, measured, is_confirmed: true) }
+  if not run.is_confirmed { @set_outcome(name, Outcome { measured, is_confirmed: true }) }
 }
 
 // Takes back a run's result, as if it had never been reported or confirmed. Another can then be
@@ -339,7 +341,7 @@ pub fn Controller.withdraw(edit self, name: Str) fails Problem {
   }
 
   run = @run(name) else fail :unknown_run(name)
-  if run.measured is not none { @set_result(name, none, is_confirmed: false) }
+  if run.measured is not none { @set_outcome(name, Outcome { measured: none }) }
 }
 
 // Says that a label's bias has changed by an unknown amount, as a machine's does in maintenance.

@@ -85,15 +85,20 @@ pub spec fn Controller.has_reported(self, before: Controller, sheet: [Entry], co
 
 spec fn Controller.are_new_results(
   self,
-  results: Map<Size, F64>,
+  outcomes: Map<Size, Outcome>,
   sheet: [Entry],
   count: Int,
 ) -> Bool {
-  (every at, measured in results { @events().get(at) is some(:run(_)) and is_usable(measured) })
+  (every at, outcome in outcomes {
+    @events().get(at) is some(:run(_))
+      and outcome.measured is some(measured)
+      and is_usable(measured)
+      and not outcome.is_confirmed
+  })
     and every at, event in @events() {
       if event is :run(run) {
         identical(
-          results.get(at),
+          outcomes.get(at)?.measured,
           if run.measured is none { result_after(run, sheet, count) } else { none },
         )
       }
