@@ -1,7 +1,7 @@
 // Tracks the labels whose latest results are held, since a run of those suggests a real shift.
 
-import ./inference { label_at, run_sum }
-import ./knowledge { Event, Knowledge, Label, Run, is_among }
+import ./inference { run_sum }
+import ./knowledge { Event, Knowledge, Label, Run, labels_of }
 import ./process { Process }
 import ./verdicts { Verdict }
 
@@ -72,17 +72,6 @@ fn is_passed_over(before: Knowledge, process: Process, run: Run, verdict: Verdic
 }
 
 pub fn Doubts.streak(self, label: Label) -> Int { @streaks.get(label) else 0 }
-
-// A run's labels, in the order of the factors.
-pub fn labels_of(process: Process, names: [Text]) -> List<Label> {
-  proved require names.size == process.factors.size
-
-  claim every label: Label { result.has(label) == is_among(process, names, label) }
-  claim result.size == names.size
-    and every at, label in result { label == label_at(process, names, at) }
-
-  List.filled_by(names.size, at => Label { factor: process.factors[at].name, name: names[at] })
-}
 
 pub spec fn streak_after(
   streak: Int,

@@ -29,6 +29,24 @@ pub Run is Json { omits_defaults = true }
 
 pub type Event = run(Run) | reset(Label)
 
+// A run's label for one factor. The loops below use this, since a list would copy every name.
+inline fn label_of(process: Process, names: [Text], at: Int) -> Label {
+  proved require 0 <= at < names.size and names.size == process.factors.size
+
+  Label { factor: process.factors[at].name, name: names[at] }
+}
+
+// A run's labels, in the order of the factors.
+pub fn labels_of(process: Process, names: [Text]) -> List<Label> {
+  proved require names.size == process.factors.size
+
+  claim every label: Label { result.has(label) == is_among(process, names, label) }
+  claim result.size == names.size
+    and every at, label in result { label == label_at(process, names, at) }
+
+  List.filled_by(names.size, at => label_of(process, names, at))
+}
+
 const common_slot = 0
 
 pub type Knowledge {
@@ -77,7 +95,7 @@ pub fn Knowledge.next_bias(self, process: Process, labels: [Text]) -> Estimate {
     invariant slots == known_slots(process, @labels, labels, at)
 
     added_variance += factor.drift.powi(2)
-    match @slot(Label { factor: factor.name, name: labels[at] }) {
+    match @slot(label_of(process, labels, at)) {
       some(slot) => slots.push(slot)
       none => added_variance += factor.spread.powi(2)
     }
@@ -100,10 +118,10 @@ pub fn Knowledge.determines(self, process: Process, labels: [Text]) -> Bool {
 
   proof sums.times_of_slots(run_slots(process, @labels, labels))
   var slots: List<Int> = [common_slot]
-  for at, factor in process.factors {
+  for at in 0..labels.size {
     invariant slots == run_slots(process, @labels, labels)[..1 + at]
 
-    slots.push(@slot(Label { factor: factor.name, name: labels[at] }) else return false)
+    slots.push(@slot(label_of(process, labels, at)) else return false)
   }
 
   @blind_spots.is_determined(slots)
@@ -146,7 +164,7 @@ fn Knowledge.use_labels(edit self, process: Process, names: [Text]) -> List<Int>
         and slots[1 + i] == slot_in(@labels, label_at(process, names, i))
     }
 
-    slot = @slot_or_add(Label { factor: factor.name, name: names[at] }, factor.spread)
+    slot = @slot_or_add(label_of(process, names, at), factor.spread)
     @estimator.drift(slot, factor.drift.powi(2))
     slots.push(slot)
   }

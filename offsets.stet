@@ -8,12 +8,11 @@ must only panic explicitly
 part results, saving, specs/offsets, proofs/offsets
 
 import json { Json }
-import ./doubts { labels_of }
 import ./estimator { Estimate }
 import ./history { History, Outcome }
 import ./increments { in_units }
 import ./inference { determine }
-import ./knowledge { is_among, was_run }
+import ./knowledge { is_among, labels_of, was_run }
 import ./process { is_usable }
 import ./verdicts { suits }
 
