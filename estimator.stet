@@ -18,6 +18,8 @@ import ./precise { Precise, PreciseList }
 
 pub data Estimate { mean: F64, variance: F64 }
 
+pub fn Estimate.uncertainty(self) -> F64 { @variance.sqrt() }
+
 // The part of a column of U that's above the diagonal, and its entry in D.
 type Column { above: Frozen<PreciseList>, variance: Precise }
 

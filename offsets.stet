@@ -245,12 +245,13 @@ pub fn Controller.recommend(self, labels: [Text], target: F64) -> Advice fails P
   ideal_setting = (target - description.baseline - bias.mean) / description.gain
   if ideal_setting.is_nan() { panic("the limits on a process keep its estimates finite") }
   setting = description.increments.round(ideal_setting)
+  predicted = description.predict(setting, bias)
   recommendation = Recommendation {
     setting,
     ideal_setting,
-    setting_uncertainty: bias.variance.sqrt() / description.gain.abs(),
-    expected_result: description.unbiased_result(F64(setting)) + bias.mean,
-    result_uncertainty: (bias.variance + description.noise.powi(2)).sqrt(),
+    setting_uncertainty: bias.uncertainty() / description.gain.abs(),
+    expected_result: predicted.mean,
+    result_uncertainty: predicted.uncertainty(),
   }
 
   doubted = @history.doubted(labels_of(description, labels))
@@ -419,7 +420,7 @@ pub fn Controller.bias(self, label: Label) -> Bias? {
 pub fn Controller.common_bias(self) -> Bias { as_bias(@history.knowledge.common_bias()) }
 
 fn as_bias(known: Estimate) -> Bias {
-  Bias { estimate: known.mean, uncertainty: known.variance.sqrt() }
+  Bias { estimate: known.mean, uncertainty: known.uncertainty() }
 }
 
 // Writes the process, the limit and the whole history, including the runs that still await results.

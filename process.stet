@@ -4,7 +4,8 @@
 //
 // Spreads, drifts and noise are standard deviations, in the result's units.
 
-import ./increments { Increments }
+import ./estimator { Estimate }
+import ./increments { Increments, Setting }
 
 // A way in which runs differ, such as "machine". Its labels needn't be declared.
 pub data Factor {
@@ -81,6 +82,14 @@ pub fn Process.factor(self, name: Str) -> read Factor? {
 }
 
 pub fn Process.unbiased_result(self, setting: F64) -> F64 { @baseline + @gain * setting }
+
+// The result to expect of a run, given its total bias. The variance includes the run's noise.
+internal fn Process.predict(self, setting: Setting, bias: Estimate) -> Estimate {
+  Estimate {
+    mean: @unbiased_result(F64(setting)) + bias.mean,
+    variance: bias.variance + @noise.powi(2),
+  }
+}
 
 // These definitions are only for claims.
 

@@ -51,9 +51,8 @@ pub fn without_result(event: Event) -> Event {
 fn compare(before: Knowledge, process: Process, run: Run, measured: F64) -> Comparison {
   proved require run.labels.size == process.factors.size
 
-  bias = before.next_bias(process, run.labels)
-  expected_result = process.unbiased_result(F64(run.setting)) + bias.mean
-  uncertainty = (bias.variance + process.noise.powi(2)).sqrt()
+  predicted = process.predict(run.setting, before.next_bias(process, run.labels))
+  (expected_result, uncertainty) = (predicted.mean, predicted.uncertainty())
   Comparison { expected_result, uncertainty, surprise: (measured - expected_result) / uncertainty }
 }
 
