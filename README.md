@@ -142,7 +142,7 @@ Wider spreads leave less room. As a measured rule of thumb, rounding can move an
 ## What's proved
 The proofs cover which results count, in what order, and how the advice follows from the estimates. **That the estimates and their uncertainties are right is only tested.** Every ideal setting, expected result and surprise below depends on them.
 
-The rules hold for calls that return, and rely on the claims of Stet's own libraries. They're stated in offsets.stet, proved.stet, held.stet and pilots.stet.
+The rules hold for calls that return, and rely on the claims of Stet's own libraries. They're stated in offsets.stet and laws/.
 - **Run order.** After every call, what the controller knows is exactly what judging and applying its runs and resets in order would give. Verdicts, doubts and advice depend on nothing but the process, the limit and that record. A report or a confirmation changes only its own run's record. As long as both orders are accepted, it makes no difference:
   - which of two runs is reported first
   - whether you confirm a result, or set the limit, before or after a report, a confirmation, a reset or the start of a run

@@ -39,42 +39,6 @@ pub proof fn a_held_result_teaches_nothing(
   prove identical(told.counted_events(), untold.events())
 }
 
-pub proof fn never_ready_while_in_doubt(controller: Controller, labels: [Text], target: F64) {
-  claim if controller.recommend(labels, target) returns advice and advice is :ready(_) {
-    every label in controller.labels_in_doubt() {
-      not is_among(controller.process(), labels, label)
-    }
-  }
-}
-
-// Running a pilot that's asked for never ends a doubt, whatever its result is.
-pub fn run_a_pilot(
-  controller: Controller,
-  name: Str,
-  labels: [Text],
-  setting: Setting,
-  measured: F64,
-) -> Controller {
-  claim every target: F64 {
-    if succeeds and controller.recommend(labels, target) returns :needs_pilot(_) {
-      every label in controller.labels_in_doubt() { result.labels_in_doubt().has(label) }
-    }
-  }
-
-  var piloted = copy controller
-  piloted.start_run(name, labels, setting)
-  piloted.report(name, measured)
-  spec pilot = Run { name, labels, setting, measured }
-  prove identical(piloted.events(), controller.events() + [:run(pilot)])
-  proof history.pilot_keeps_doubts(
-    controller.process(),
-    controller.limit(),
-    controller.events(),
-    pilot,
-  )
-  piloted
-}
-
 // Until there's a limit, every result counts, so nothing is in doubt.
 pub proof fn nothing_is_held_without_a_limit(controller: Controller) {
   require controller.limit() is none

@@ -1,4 +1,4 @@
-// The linear algebra behind the laws about pilots.
+// The linear algebra behind laws/pilots.stet.
 
 part of proved
 
