@@ -149,7 +149,7 @@ The rules hold for calls that return, and rely on the claims of Stet's own libra
 - **Sheets.** A sheet is accepted exactly when reporting its entries one by one would be. It then gives the same record, and so the same verdicts, doubts and advice. Otherwise its refusal has the place and the problem of the first report that would be refused. A sheet never replaces a result that's on record, and never drops a confirmation. The refusal's message is only tested, and the speed is only measured.
 - **Held results.** A result is held exactly when there's a limit, its surprise either way is more than that, and it isn't confirmed. Every estimate, uncertainty, setting and pilot flag is exactly what a controller with no limit gives, if it was never told the held results. `held_runs()` has just the held runs.
 - **Doubts.** `labels_in_doubt()` has just the labels whose last three results are all held, among the runs started since the label's last reset, passing over pilots that count. Starting a pilot that's asked for, and reporting it at once, never ends a doubt. A late one can, since the later runs are then judged afresh. A combination with a label in doubt is never `:ready`. Unless it needs a pilot, it's `:in_doubt`, and names just those labels, in the order of the factors. With no limit, nothing is held or in doubt.
-- **Pilots.** Here a run is measured if it has a result that counts. A pilot is asked for exactly when the combination's total bias can't be worked out by adding and subtracting multiples or fractions of the measured runs (inference.stet). A label that's reset counts as a new one from then on. That holds for any number of factors, labels and runs. So:
+- **Pilots.** Here a run is measured if it has a result that counts. A pilot is asked for exactly when the combination's total bias can't be worked out by adding and subtracting multiples or fractions of the measured runs (specs/inference.stet). A label that's reset counts as a new one from then on. That holds for any number of factors, labels and runs. So:
   - A label needs a pilot if it's new, if none of its runs is measured, or if no run that started after its last reset is.
   - A combination that has been measured needs no pilot, until one of its own labels is reset, or the result is withdrawn or comes to be held.
   - If the labels' biases could be off in a way that no measured run would show, that can't affect a combination that gets no pilot. This leaves out:

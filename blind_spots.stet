@@ -10,7 +10,7 @@
 part proofs/blind_spots
 
 import big { Integer, Nat }
-import ./sums { Mix, Sum, mixed, sum_of }
+import ./specs/sums { Mix, Sum, mixed, sum_of }
 
 // Holds only the weights that aren't zero. No other spot has a weight at this one's pivot, which
 // keeps the spots independent, so that there are never more of them than biases.
@@ -19,16 +19,6 @@ type Spot { pivot: Int, weights: Map<Int, Integer> }
 // Every blind spot is a combination of these.
 pub type BlindSpots { spots: List<Spot> = [] }
   claim every spot in @spots { spot.has_no_zero() }
-
-// Whether no blind spot changes a sum.
-pub spec fn BlindSpots.spare(self, sum: Sum) -> Bool {
-  every spot in @spots { spot.effect(sum) == 0 }
-}
-
-// Whether adding some fraction of a measured sum to a sum gives one that's spared.
-pub spec fn BlindSpots.spare_given(self, measured: Sum, sum: Sum) -> Bool {
-  any mix: Mix { mix.first != 0 and @spare(mixed(mix, sum, measured)) }
-}
 
 pub fn BlindSpots.new() -> BlindSpots {
   claim every sum: Sum { result.spare(sum) }
@@ -275,6 +265,16 @@ fn Spot.divide(edit self, divisor: Integer) {
 }
 
 // These definitions are only for claims.
+
+// Whether no blind spot changes a sum.
+pub spec fn BlindSpots.spare(self, sum: Sum) -> Bool {
+  every spot in @spots { spot.effect(sum) == 0 }
+}
+
+// Whether adding some fraction of a measured sum to a sum gives one that's spared.
+pub spec fn BlindSpots.spare_given(self, measured: Sum, sum: Sum) -> Bool {
+  any mix: Mix { mix.first != 0 and @spare(mixed(mix, sum, measured)) }
+}
 
 spec fn Spot.weight(self, slot: Int) -> Int {
   if Int.min_value() <= slot <= Int.max_value() and @weights.get(slot) is some(weight) {

@@ -1,8 +1,8 @@
 // Tracks the labels whose latest results are held, since a run of those suggests a real shift.
 
-import ./inference { run_sum }
 import ./knowledge { Event, Knowledge, Label, Run, labels_of }
 import ./process { Process }
+import ./specs/inference { run_sum }
 import ./verdicts { Verdict }
 
 const held_results_for_doubt = 3
@@ -72,6 +72,8 @@ fn is_passed_over(before: Knowledge, process: Process, run: Run, verdict: Verdic
 }
 
 pub fn Doubts.streak(self, label: Label) -> Int { @streaks.get(label) else 0 }
+
+// These definitions are only for claims.
 
 pub spec fn streak_after(
   streak: Int,

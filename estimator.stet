@@ -36,17 +36,6 @@ pub type Estimator {
   claim @columns.size == @means.size and @drifts.size == @means.size
   claim is_triangle(@columns)
 
-spec fn is_triangle(columns: [Column]) -> Bool {
-  every slot, column in columns { column.above.size() == slot }
-}
-
-pub spec fn Estimator.has(self, slot: Int) -> Bool { 0 <= slot < @means.size }
-
-pub spec fn Estimator.mean_of(self, slots: [Int]) -> Precise {
-  last = slots.last() else return zero
-  @mean_of(slots[..slots.size - 1]).plus(@means.get(last) else zero)
-}
-
 pub fn Estimator.new() -> Estimator { Estimator { columns: Frozen.of([]) } }
 
 // Adds a bias that's expected to be zero, and returns its slot.
@@ -246,4 +235,17 @@ simd fn rotate(
     column.set(i, kept.times(c).plus_product(of_vector, v))
     vector.set(i, v.plus_product(of_column, c))
   }
+}
+
+// These definitions are only for claims.
+
+spec fn is_triangle(columns: [Column]) -> Bool {
+  every slot, column in columns { column.above.size() == slot }
+}
+
+pub spec fn Estimator.has(self, slot: Int) -> Bool { 0 <= slot < @means.size }
+
+pub spec fn Estimator.mean_of(self, slots: [Int]) -> Precise {
+  last = slots.last() else return zero
+  @mean_of(slots[..slots.size - 1]).plus(@means.get(last) else zero)
 }

@@ -8,9 +8,9 @@
 part proofs/history
 
 import ./doubts { Doubts }
-import ./inference { determine }
 import ./knowledge { Event, Knowledge, Label, Run, still_fits, was_run }
 import ./process { Process }
+import ./specs/inference { determine }
 import ./verdicts { Verdict, judge, suits, without_result }
 
 // All that can change about a run once it has started.
@@ -40,132 +40,6 @@ pub type History {
   }
   claim every at, verdict in @verdicts { suits(verdict, @events[at], @limit) }
   claim every snapshot in @snapshots { snapshot.fits(@process, @limit, @events) }
-
-spec fn Snapshot.fits(self, process: Process, limit: F64?, events: [Event]) -> Bool {
-  @position <= events.size
-    and follows_from(@knowledge, process, limit, events[..@position])
-    and has_tracked(@doubts, process, limit, events[..@position])
-}
-
-// A run has a label for each factor, and a label is only reset once it has been run.
-pub spec fn may_follow(process: Process, earlier: [Event], event: Event) -> Bool {
-  match event {
-    :run(run) => run.labels.size == process.factors.size
-    :reset(label) => was_run(process, earlier, label)
-  }
-}
-
-pub spec fn is_possible(process: Process, events: [Event]) -> Bool {
-  every at, event in events { may_follow(process, events[..at], event) }
-}
-
-pub spec fn are_alike(a: Event, b: Event) -> Bool {
-  identical(a, b) or (a is :run(x) and b is :run(y) and identical(x.labels, y.labels))
-}
-
-// With no outcome to give, the event stays as it is.
-pub spec fn with_outcome(event: Event, outcome: Outcome?) -> Event {
-  if event is :run(run) and outcome is some(Outcome { measured, is_confirmed }) {
-    :run(Run { ..run, measured, is_confirmed })
-  } else {
-    event
-  }
-}
-
-spec fn follows_from(knowledge: Knowledge, process: Process, limit: F64?, events: [Event]) -> Bool {
-  opaque
-
-  lessons = counted(process, limit, events)
-  identical(knowledge, replayed(process, lessons)) and knowledge.fits(process, lessons)
-}
-
-// What's known after applying each event in turn, starting from nothing.
-pub spec fn replayed(process: Process, events: [Event]) -> Knowledge {
-  last = events.last() else return Knowledge(process)
-  before = replayed(process, events[..events.size - 1])
-  if before.can_apply(process, last) { before.after(process, last) } else { before }
-}
-
-// The events, as if the results that are held had never been reported.
-pub spec fn counted(process: Process, limit: F64?, events: [Event]) -> [Event] {
-  claim result.size == events.size
-  claim every at, event in events { are_alike(event, result[at]) }
-
-  last = events.last() else return []
-  earlier = counted(process, limit, events[..events.size - 1])
-  is_held = verdict_after(process, limit, earlier, last) is some(:held(_))
-  earlier + [if is_held { without_result(last) } else { last }]
-}
-
-// The last event is judged by the earlier ones that count.
-pub spec fn last_verdict(process: Process, limit: F64?, events: [Event]) -> Verdict? {
-  last = try events.last()
-  verdict_after(process, limit, counted(process, limit, events[..events.size - 1]), last)
-}
-
-spec fn verdict_after(process: Process, limit: F64?, lessons: [Event], event: Event) -> Verdict? {
-  before = replayed(process, lessons)
-  if before.can_apply(process, event) { judge(before, process, limit, event) } else { none }
-}
-
-spec fn has_tracked(doubts: Doubts, process: Process, limit: F64?, events: [Event]) -> Bool {
-  opaque
-
-  every label: Label {
-    doubts.streak(label) == held_in_a_row(results_of(process, limit, events, label))
-  }
-}
-
-pub spec fn in_doubt_among(
-  process: Process,
-  limit: F64?,
-  events: [Event],
-  labels: [Label],
-) -> [Label] {
-  labels.filter(label => is_in_doubt(process, limit, events, label))
-}
-
-// Whether a label's last three results since its last reset are all held, passing over the pilots
-// that count.
-pub spec fn is_in_doubt(process: Process, limit: F64?, events: [Event], label: Label) -> Bool {
-  results = results_of(process, limit, events, label)
-  results.size >= 3 and every at in results.size - 3..results.size { results[at] is :held(_) }
-}
-
-// The verdicts of a label's runs that were started since its last reset, and have a result, apart
-// from the pilots that count.
-spec fn results_of(process: Process, limit: F64?, events: [Event], label: Label) -> [Verdict] {
-  claim result.size <= events.size
-  claim limit is not none or every verdict in result { verdict is not :held(_) }
-  claim result.size == 0 or was_run(process, events, label)
-
-  last = events.last() else return []
-  if last == :reset(label) { return [] }
-  earlier = results_of(process, limit, events[..events.size - 1], label)
-  if last.runs(process, label)
-      and last_verdict(process, limit, events) is some(verdict)
-      and verdict is not :awaited
-      and (verdict is :held(_) or not ends_with_pilot(process, limit, events)) {
-    earlier + [verdict]
-  } else {
-    earlier
-  }
-}
-
-// A run is a pilot if the results that count before it don't determine its combination.
-spec fn ends_with_pilot(process: Process, limit: F64?, events: [Event]) -> Bool {
-  some(:run(run)) = events.last() else return false
-  lessons = counted(process, limit, events[..events.size - 1])
-  not determine(process, replayed(process, lessons).labels, lessons, run.labels)
-}
-
-spec fn held_in_a_row(results: [Verdict]) -> Int {
-  claim 0 <= result <= results.size
-  claim every at in results.size - result..results.size { results[at] is :held(_) }
-  claim result == results.size or results[results.size - result - 1] is not :held(_)
-
-  if results.last() is some(:held(_)) { held_in_a_row(results[..results.size - 1]) + 1 } else { 0 }
-}
 
 pub fn History.new(take process: Process) -> History {
   proved require process.is_sound()
@@ -366,4 +240,132 @@ fn advance(
 // The rounder a position is in binary, the longer its snapshot lasts. This only affects speed.
 fn is_worth_keeping(position: Size, event_count: Size) -> Bool {
   position > 0 and event_count - position < 2 << position.trailing_zeros()
+}
+
+// These definitions are only for claims.
+
+spec fn Snapshot.fits(self, process: Process, limit: F64?, events: [Event]) -> Bool {
+  @position <= events.size
+    and follows_from(@knowledge, process, limit, events[..@position])
+    and has_tracked(@doubts, process, limit, events[..@position])
+}
+
+// A run has a label for each factor, and a label is only reset once it has been run.
+pub spec fn may_follow(process: Process, earlier: [Event], event: Event) -> Bool {
+  match event {
+    :run(run) => run.labels.size == process.factors.size
+    :reset(label) => was_run(process, earlier, label)
+  }
+}
+
+pub spec fn is_possible(process: Process, events: [Event]) -> Bool {
+  every at, event in events { may_follow(process, events[..at], event) }
+}
+
+pub spec fn are_alike(a: Event, b: Event) -> Bool {
+  identical(a, b) or (a is :run(x) and b is :run(y) and identical(x.labels, y.labels))
+}
+
+// With no outcome to give, the event stays as it is.
+pub spec fn with_outcome(event: Event, outcome: Outcome?) -> Event {
+  if event is :run(run) and outcome is some(Outcome { measured, is_confirmed }) {
+    :run(Run { ..run, measured, is_confirmed })
+  } else {
+    event
+  }
+}
+
+spec fn follows_from(knowledge: Knowledge, process: Process, limit: F64?, events: [Event]) -> Bool {
+  opaque
+
+  lessons = counted(process, limit, events)
+  identical(knowledge, replayed(process, lessons)) and knowledge.fits(process, lessons)
+}
+
+// What's known after applying each event in turn, starting from nothing.
+pub spec fn replayed(process: Process, events: [Event]) -> Knowledge {
+  last = events.last() else return Knowledge(process)
+  before = replayed(process, events[..events.size - 1])
+  if before.can_apply(process, last) { before.after(process, last) } else { before }
+}
+
+// The events, as if the results that are held had never been reported.
+pub spec fn counted(process: Process, limit: F64?, events: [Event]) -> [Event] {
+  claim result.size == events.size
+  claim every at, event in events { are_alike(event, result[at]) }
+
+  last = events.last() else return []
+  earlier = counted(process, limit, events[..events.size - 1])
+  is_held = verdict_after(process, limit, earlier, last) is some(:held(_))
+  earlier + [if is_held { without_result(last) } else { last }]
+}
+
+// The last event is judged by the earlier ones that count.
+pub spec fn last_verdict(process: Process, limit: F64?, events: [Event]) -> Verdict? {
+  last = try events.last()
+  verdict_after(process, limit, counted(process, limit, events[..events.size - 1]), last)
+}
+
+spec fn verdict_after(process: Process, limit: F64?, lessons: [Event], event: Event) -> Verdict? {
+  before = replayed(process, lessons)
+  if before.can_apply(process, event) { judge(before, process, limit, event) } else { none }
+}
+
+spec fn has_tracked(doubts: Doubts, process: Process, limit: F64?, events: [Event]) -> Bool {
+  opaque
+
+  every label: Label {
+    doubts.streak(label) == held_in_a_row(results_of(process, limit, events, label))
+  }
+}
+
+pub spec fn in_doubt_among(
+  process: Process,
+  limit: F64?,
+  events: [Event],
+  labels: [Label],
+) -> [Label] {
+  labels.filter(label => is_in_doubt(process, limit, events, label))
+}
+
+// Whether a label's last three results since its last reset are all held, passing over the pilots
+// that count.
+pub spec fn is_in_doubt(process: Process, limit: F64?, events: [Event], label: Label) -> Bool {
+  results = results_of(process, limit, events, label)
+  results.size >= 3 and every at in results.size - 3..results.size { results[at] is :held(_) }
+}
+
+// The verdicts of a label's runs that were started since its last reset, and have a result, apart
+// from the pilots that count.
+spec fn results_of(process: Process, limit: F64?, events: [Event], label: Label) -> [Verdict] {
+  claim result.size <= events.size
+  claim limit is not none or every verdict in result { verdict is not :held(_) }
+  claim result.size == 0 or was_run(process, events, label)
+
+  last = events.last() else return []
+  if last == :reset(label) { return [] }
+  earlier = results_of(process, limit, events[..events.size - 1], label)
+  if last.runs(process, label)
+      and last_verdict(process, limit, events) is some(verdict)
+      and verdict is not :awaited
+      and (verdict is :held(_) or not ends_with_pilot(process, limit, events)) {
+    earlier + [verdict]
+  } else {
+    earlier
+  }
+}
+
+// A run is a pilot if the results that count before it don't determine its combination.
+spec fn ends_with_pilot(process: Process, limit: F64?, events: [Event]) -> Bool {
+  some(:run(run)) = events.last() else return false
+  lessons = counted(process, limit, events[..events.size - 1])
+  not determine(process, replayed(process, lessons).labels, lessons, run.labels)
+}
+
+spec fn held_in_a_row(results: [Verdict]) -> Int {
+  claim 0 <= result <= results.size
+  claim every at in results.size - result..results.size { results[at] is :held(_) }
+  claim result == results.size or results[results.size - result - 1] is not :held(_)
+
+  if results.last() is some(:held(_)) { held_in_a_row(results[..results.size - 1]) + 1 } else { 0 }
 }

@@ -8,31 +8,6 @@ pub data Increments { lowest: Setting, highest: Setting, step: Setting }
 
 pub fn Increments.is_valid(self) -> Bool { @step > 0 and @lowest <= @highest }
 
-pub spec fn Increments.permits(self, setting: Setting) -> Bool {
-  @step > 0
-    and @lowest <= setting <= @highest
-    and (setting.units - @lowest.units) % @step.units == 0
-}
-
-// What's wanted is in a Setting's units, and may be too large for one.
-pub spec fn distance(setting: Setting, wanted: Int) -> Int {
-  max(setting.units - wanted, wanted - setting.units)
-}
-
-// No other permitted setting is nearer, and one that's just as near is higher.
-pub spec fn Increments.is_nearest(self, setting: Setting, wanted: Int) -> Bool {
-  @permits(setting) and every other: Setting {
-    if @permits(other) {
-      distance(setting, wanted) < distance(other, wanted)
-        or (distance(setting, wanted) == distance(other, wanted) and setting <= other)
-    }
-  }
-}
-
-pub spec fn Increments.is_within_half_a_step(self, setting: Setting, wanted: Int) -> Bool {
-  2 * distance(setting, wanted) <= @step.units
-}
-
 // Returns the permitted setting that's nearest to wanted, and the lower of two that tie.
 pub fn Increments.nearest(self, wanted: i128) -> Setting {
   require @is_valid()
@@ -82,4 +57,31 @@ pub fn in_units(ideal: F64) -> i128 {
   if Setting.from_float(ideal, :half_even) is some(setting) { return setting.units }
   if WideSetting.from_float(ideal, :half_even) is some(wide) { return 10 * i128(wide.units) }
   if ideal < 0.0 { -far_away } else { far_away }
+}
+
+// These definitions are only for claims.
+
+pub spec fn Increments.permits(self, setting: Setting) -> Bool {
+  @step > 0
+    and @lowest <= setting <= @highest
+    and (setting.units - @lowest.units) % @step.units == 0
+}
+
+// What's wanted is in a Setting's units, and may be too large for one.
+pub spec fn distance(setting: Setting, wanted: Int) -> Int {
+  max(setting.units - wanted, wanted - setting.units)
+}
+
+// No other permitted setting is nearer, and one that's just as near is higher.
+pub spec fn Increments.is_nearest(self, setting: Setting, wanted: Int) -> Bool {
+  @permits(setting) and every other: Setting {
+    if @permits(other) {
+      distance(setting, wanted) < distance(other, wanted)
+        or (distance(setting, wanted) == distance(other, wanted) and setting <= other)
+    }
+  }
+}
+
+pub spec fn Increments.is_within_half_a_step(self, setting: Setting, wanted: Int) -> Bool {
+  2 * distance(setting, wanted) <= @step.units
 }

@@ -6,10 +6,10 @@ import json { Json }
 import ./blind_spots { BlindSpots }
 import ./estimator { Estimate, Estimator }
 import ./increments { Setting }
-import ./inference { determine_sum, label_at, run_slots, run_sum, slot_in }
 import ./precise { Precise }
 import ./process { Process }
-import ./sums { Mix, Sum, mixed, sum_of }
+import ./specs/inference { determine_sum, label_at, run_slots, run_sum, slot_in }
+import ./specs/sums { Mix, Sum, mixed, sum_of }
 
 // One value of a factor, such as the machine "M1".
 pub data Label { factor: Text, name: Text }

@@ -11,9 +11,9 @@ import json { Json }
 import ./estimator { Estimate }
 import ./history { History, Outcome }
 import ./increments { in_units }
-import ./inference { determine }
 import ./knowledge { is_among, labels_of, was_run }
 import ./process { is_usable }
+import ./specs/inference { determine }
 import ./verdicts { suits }
 
 pub type Process = process.Process

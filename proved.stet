@@ -5,10 +5,10 @@ part laws/record, laws/held, laws/doubts, laws/pilots, proofs/linear_algebra
 
 import ./history
 import ./increments { Setting }
-import ./inference {
-  by_last_event, determine, determine_sum, label_at, run_slots, run_sum, slot_in,
-}
 import ./knowledge { Event, Label, Run, is_among }
 import ./offsets { Controller, Entry, RefusedEntry }
 import ./process { Process }
-import ./sums { Mix, Sum, mixed }
+import ./specs/inference {
+  by_last_event, determine, determine_sum, label_at, run_slots, run_sum, slot_in,
+}
+import ./specs/sums { Mix, Sum, mixed }

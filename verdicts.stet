@@ -56,6 +56,8 @@ fn compare(before: Knowledge, process: Process, run: Run, measured: F64) -> Comp
   Comparison { expected_result, uncertainty, surprise: (measured - expected_result) / uncertainty }
 }
 
+// These definitions are only for claims.
+
 // Whether this is the right kind of verdict for an event, given what was expected of it.
 pub spec fn suits(verdict: Verdict?, event: Event, limit: F64?) -> Bool {
   :run(run) = event else return verdict is none

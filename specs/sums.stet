@@ -40,6 +40,8 @@ pub spec fn Sum.is_within(self, count: Int) -> Bool {
   every slot: Int { 0 <= slot < count or @times(slot) == 0 }
 }
 
+// These lemmas follow from the definitions above.
+
 pub proof fn times_of_slots(slots: [Int]) {
   claim every slot: Int { (sum_of(slots).times(slot) == 0) == not slots.has(slot) }
 }

@@ -1,8 +1,8 @@
 // What it means for a history to determine a combination. This is only for claims, and shares
 // nothing with the code that works it out.
 
-import ./knowledge { Event, Label }
-import ./process { Process }
+import ../knowledge { Event, Label }
+import ../process { Process }
 import ./sums { Mix, Sum, mixed, sum_of }
 
 // Whether the measured runs determine the total bias of a run with these labels. The order only
@@ -68,6 +68,8 @@ pub spec fn label_at(process: Process, names: [Text], at: Int) -> Label {
 pub spec fn slot_in(order: Set<Label>, label: Label) -> Int {
   1 + (order.position(label) else order.size)
 }
+
+// These lemmas follow from the definitions above.
 
 // The same definition, one event at a time.
 pub proof fn by_last_event(process: Process, order: Set<Label>, events: [Event], sum: Sum) {
