@@ -37,7 +37,8 @@ pub fn BlindSpots.add(edit self, slot: Int) {
   @spots.push(spot)
 }
 
-pub fn BlindSpots.is_determined(self, slots: [Int]) -> Bool {
+// Whether no blind spot changes the sum of the biases in some slots.
+pub fn BlindSpots.spare_sum_of(self, slots: [Int]) -> Bool {
   claim result == @spare(sum_of(slots))
 
   @spots.all(spot => spot.effect_on(slots).is_zero())

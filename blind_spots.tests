@@ -6,21 +6,21 @@ fn after_measuring(count: Int, sums: [List<Int>]) -> BlindSpots {
 }
 
 test "three corners of a rectangle determine the fourth, and two don't" {
-  expect not after_measuring(4, [[0, 2], [1, 3]]).is_determined([0, 3])
-  expect after_measuring(4, [[0, 2], [1, 3], [1, 2]]).is_determined([0, 3])
-  expect not after_measuring(4, [[0, 2], [1, 3], [1, 2]]).is_determined([0])
+  expect not after_measuring(4, [[0, 2], [1, 3]]).spare_sum_of([0, 3])
+  expect after_measuring(4, [[0, 2], [1, 3], [1, 2]]).spare_sum_of([0, 3])
+  expect not after_measuring(4, [[0, 2], [1, 3], [1, 2]]).spare_sum_of([0])
 }
 
 test "a sum may be determined only by halves of others" {
-  expect after_measuring(3, [[0, 1], [1, 2], [0, 2]]).is_determined([0])
+  expect after_measuring(3, [[0, 1], [1, 2], [0, 2]]).spare_sum_of([0])
 }
 
 test "a restart keeps the differences that were measured through the old bias" {
   var spots = after_measuring(3, [[0, 1], [0, 2]])
   spots.restart(0)
-  expect not spots.is_determined([0, 1]) and not spots.is_determined([0, 2])
+  expect not spots.spare_sum_of([0, 1]) and not spots.spare_sum_of([0, 2])
   spots.measure([0, 1])
-  expect spots.is_determined([0, 2])
+  expect spots.spare_sum_of([0, 2])
 }
 
 test "restarts don't pile up spots" {
@@ -43,10 +43,10 @@ test "weights of any size are exact" {
     spots.measure([first + 1, first + 2, first + 3])
   }
 
-  expect not spots.is_determined([0]) and not spots.is_determined([450])
+  expect not spots.spare_sum_of([0]) and not spots.spare_sum_of([450])
   expect spots.spots[0].weights[450].magnitude.bit_length() == 151
   spots.measure([450])
-  expect spots.is_determined([0])
+  expect spots.spare_sum_of([0])
 }
 
 type Slot = Int where 0 <= it < 6

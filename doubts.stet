@@ -67,7 +67,7 @@ fn is_passed_over(before: Knowledge, process: Process, run: Run, verdict: Verdic
   match verdict {
     none | some(:awaited) => true
     some(:held(_)) => false
-    some(:counted(_) | :confirmed(_)) => not before.determines(process, run.labels)
+    some(:counted(_) | :confirmed(_)) => before.needs_pilot(process, run.labels)
   }
 }
 

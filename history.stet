@@ -10,7 +10,7 @@ part proofs/history
 import ./doubts { Doubts }
 import ./knowledge { Event, Knowledge, Label, Run, still_fits, was_run }
 import ./process { Process }
-import ./specs/inference { determine }
+import ./specs/inference { events_determine }
 import ./verdicts { Verdict, judge, suits, without_result }
 
 // All that can change about a run once it has started.
@@ -233,7 +233,7 @@ fn advance(
     before.after(process, events[at])
   }
 
-  proof still_fits(earlier, after, process, counted(process, limit, events[..at + 1]))
+  proof still_fits(earlier, after, process, applied_events(process, limit, events[..at + 1]))
   (after, verdict)
 }
 
@@ -278,8 +278,8 @@ pub spec fn with_outcome(event: Event, outcome: Outcome?) -> Event {
 spec fn follows_from(knowledge: Knowledge, process: Process, limit: F64?, events: [Event]) -> Bool {
   opaque
 
-  lessons = counted(process, limit, events)
-  identical(knowledge, replayed(process, lessons)) and knowledge.fits(process, lessons)
+  applied = applied_events(process, limit, events)
+  identical(knowledge, replayed(process, applied)) and knowledge.fits(process, applied)
 }
 
 // What's known after applying each event in turn, starting from nothing.
@@ -289,13 +289,13 @@ pub spec fn replayed(process: Process, events: [Event]) -> Knowledge {
   if before.can_apply(process, last) { before.after(process, last) } else { before }
 }
 
-// The events, as if the results that are held had never been reported.
-pub spec fn counted(process: Process, limit: F64?, events: [Event]) -> [Event] {
+// The events as they're applied. Counted and confirmed results stay, and held ones are left out.
+pub spec fn applied_events(process: Process, limit: F64?, events: [Event]) -> [Event] {
   claim result.size == events.size
   claim every at, event in events { are_alike(event, result[at]) }
 
   last = events.last() else return []
-  earlier = counted(process, limit, events[..events.size - 1])
+  earlier = applied_events(process, limit, events[..events.size - 1])
   is_held = verdict_after(process, limit, earlier, last) is some(:held(_))
   earlier + [if is_held { without_result(last) } else { last }]
 }
@@ -303,11 +303,11 @@ pub spec fn counted(process: Process, limit: F64?, events: [Event]) -> [Event] {
 // The last event is judged by the earlier ones that count.
 pub spec fn last_verdict(process: Process, limit: F64?, events: [Event]) -> Verdict? {
   last = try events.last()
-  verdict_after(process, limit, counted(process, limit, events[..events.size - 1]), last)
+  verdict_after(process, limit, applied_events(process, limit, events[..events.size - 1]), last)
 }
 
-spec fn verdict_after(process: Process, limit: F64?, lessons: [Event], event: Event) -> Verdict? {
-  before = replayed(process, lessons)
+spec fn verdict_after(process: Process, limit: F64?, applied: [Event], event: Event) -> Verdict? {
+  before = replayed(process, applied)
   if before.can_apply(process, event) { judge(before, process, limit, event) } else { none }
 }
 
@@ -358,8 +358,8 @@ spec fn results_of(process: Process, limit: F64?, events: [Event], label: Label)
 // A run is a pilot if the results that count before it don't determine its combination.
 spec fn ends_with_pilot(process: Process, limit: F64?, events: [Event]) -> Bool {
   some(:run(run)) = events.last() else return false
-  lessons = counted(process, limit, events[..events.size - 1])
-  not determine(process, replayed(process, lessons).labels, lessons, run.labels)
+  applied = applied_events(process, limit, events[..events.size - 1])
+  not events_determine(process, replayed(process, applied).labels, applied, run.labels)
 }
 
 spec fn held_in_a_row(results: [Verdict]) -> Int {

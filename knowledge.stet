@@ -8,7 +8,7 @@ import ./estimator { Estimate, Estimator }
 import ./increments { Setting }
 import ./precise { Precise }
 import ./process { Process }
-import ./specs/inference { determine_sum, label_at, run_slots, run_sum, slot_in }
+import ./specs/inference { events_determine_sum, label_at, run_slots, run_sum, slot_in }
 import ./specs/sums { Mix, Sum, mixed, sum_of }
 
 // One value of a factor, such as the machine "M1".
@@ -105,12 +105,12 @@ pub fn Knowledge.next_bias(self, process: Process, labels: [Text]) -> Estimate {
   Estimate { ..known, variance: known.variance + added_variance }
 }
 
-// Whether the measured runs determine the total bias of a run with these labels.
-pub fn Knowledge.determines(self, process: Process, labels: [Text]) -> Bool {
+// The pilot test. A run needs one unless the measured runs determine the total bias of its labels.
+pub fn Knowledge.needs_pilot(self, process: Process, labels: [Text]) -> Bool {
   proved require labels.size == process.factors.size
 
-  claim result == @knows(run_sum(process, @labels, labels))
-  claim if result {
+  claim result == not @knows(run_sum(process, @labels, labels))
+  claim if not result {
     every at, factor in process.factors {
       @labels.has(Label { factor: factor.name, name: labels[at] })
     }
@@ -121,10 +121,10 @@ pub fn Knowledge.determines(self, process: Process, labels: [Text]) -> Bool {
   for at in 0..labels.size {
     invariant slots == run_slots(process, @labels, labels)[..1 + at]
 
-    slots.push(@slot(label_of(process, labels, at)) else return false)
+    slots.push(@slot(label_of(process, labels, at)) else return true)
   }
 
-  @blind_spots.is_determined(slots)
+  not @blind_spots.spare_sum_of(slots)
 }
 
 // A run wears its machine whether or not it's ever measured.
@@ -280,7 +280,9 @@ pub spec fn Knowledge.fits(self, process: Process, events: [Event]) -> Bool {
   (every label: Label { @labels.has(label) == was_run(process, events, label) })
     and every order: Set<Label> {
       if extends(order, @labels) {
-        every sum: Sum { @knows(sum) == determine_sum(process, order, events, sum) }
+        every sum: Sum {
+          @knows(sum) == events_determine_sum(process, order, events, sum)
+        }
       }
     }
 }

@@ -25,15 +25,15 @@ test "a run's error is shared among its labels" {
   expect knowledge.bias(Label { factor: "machine", name: "M1" }) is some(machine)
     and machine.mean.is_near(4.0, 1e-12)
   expect knowledge.next_bias(shop, ["M2", "steel"]).mean.is_near(14.0, 1e-12)
-  expect knowledge.determines(shop, ["M1", "steel"])
-  expect not knowledge.determines(shop, ["M2", "steel"])
+  expect not knowledge.needs_pilot(shop, ["M1", "steel"])
+  expect knowledge.needs_pilot(shop, ["M2", "steel"])
 }
 
 test "a run with no result adds drift, and determines nothing" {
   knowledge = after_one_run(none)
   expect knowledge.next_bias(shop, ["M1", "steel"]) == Estimate { mean: 0.0, variance: 19.0 }
   expect knowledge.next_bias(shop, ["M1", "brass"]) == Estimate { mean: 0.0, variance: 18.0 }
-  expect not knowledge.determines(shop, ["M1", "steel"])
+  expect knowledge.needs_pilot(shop, ["M1", "steel"])
 }
 
 test "a reset returns a label to its spread" {
@@ -41,7 +41,7 @@ test "a reset returns a label to its spread" {
   knowledge = after_one_run(39.0).after(shop, :reset(machine))
   expect knowledge.bias(machine) == Estimate { mean: 0.0, variance: 4.0 }
   expect knowledge.next_bias(shop, ["M1", "steel"]).mean.is_near(14.0, 1e-12)
-  expect not knowledge.determines(shop, ["M1", "steel"])
+  expect knowledge.needs_pilot(shop, ["M1", "steel"])
 }
 
 test "two factors may have labels of the same name" {

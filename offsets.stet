@@ -13,7 +13,7 @@ import ./history { History, Outcome }
 import ./increments { in_units }
 import ./knowledge { is_among, labels_of, was_run }
 import ./process { is_usable }
-import ./specs/inference { determine }
+import ./specs/inference { events_determine }
 import ./verdicts { suits }
 
 pub type Process = process.Process
@@ -217,7 +217,8 @@ pub fn Controller.recommend(self, labels: [Text], target: F64) -> Advice fails P
 
   // A pilot is asked for exactly when the results that count don't determine the combination.
   claim if succeeds {
-    (result is :needs_pilot(_)) == not determine(@process(), @labels(), @counted_events(), labels)
+    (result is :needs_pilot(_))
+      == not events_determine(@process(), @labels(), @counted_events(), labels)
   }
 
   // Otherwise, the advice is in doubt exactly when one of its labels is, and names just those.
@@ -255,7 +256,7 @@ pub fn Controller.recommend(self, labels: [Text], target: F64) -> Advice fails P
   }
 
   doubted = @history.doubted(labels_of(description, labels))
-  if not @history.knowledge.determines(description, labels) {
+  if @history.knowledge.needs_pilot(description, labels) {
     :needs_pilot(recommendation)
   } else if not doubted.is_empty() {
     :in_doubt(recommendation, doubted)

@@ -33,7 +33,8 @@ pub data Process {
 const largest_number = 1e30
 const smallest_number = 1e-30
 
-// A float has 16 digits, so beside a much larger spread, rounding would rival the noise.
+// The filter's rounding grows with the square of this ratio, which takes up 18 of its 32 digits.
+// Beside a much larger spread, rounding would rival the noise.
 const max_spread_over_noise = 1e9
 
 // This is false for NaN too.

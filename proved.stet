@@ -9,6 +9,6 @@ import ./knowledge { Event, Label, Run, is_among }
 import ./offsets { Controller, Entry, RefusedEntry }
 import ./process { Process }
 import ./specs/inference {
-  by_last_event, determine, determine_sum, label_at, run_slots, run_sum, slot_in,
+  by_last_event, events_determine, events_determine_sum, label_at, run_slots, run_sum, slot_in,
 }
 import ./specs/sums { Mix, Sum, mixed }

@@ -33,8 +33,8 @@ pub proof fn a_held_result_teaches_nothing(
       and (advice is :needs_pilot(_)) == (other is :needs_pilot(_))
   }
 
-  history.counted_by_verdicts(told.process(), told.limit(), told.events())
-  history.counted_by_verdicts(untold.process(), none, untold.events())
+  history.applied_by_verdicts(told.process(), told.limit(), told.events())
+  history.applied_by_verdicts(untold.process(), none, untold.events())
   prove identical(untold.counted_events(), untold.events())
   prove identical(told.counted_events(), untold.events())
 }
@@ -46,5 +46,5 @@ pub proof fn nothing_is_held_without_a_limit(controller: Controller) {
   claim controller.held_runs().is_empty() and controller.labels_in_doubt().is_empty()
   claim identical(controller.counted_events(), controller.events())
 
-  history.counted_by_verdicts(controller.process(), none, controller.events())
+  history.applied_by_verdicts(controller.process(), none, controller.events())
 }

@@ -30,7 +30,7 @@ pub proof fn no_hidden_bias_skips_a_pilot(
   process = controller.process()
   events = controller.counted_events()
   order = controller.labels()
-  if determine(process, order, events, labels)
+  if events_determine(process, order, events, labels)
       and every at in 0..process.factors.size { order.has(label_at(process, labels, at)) } {
     hidden_sums(process, order, events, events.size, run_sum(process, order, labels), shift)
     value_of_run(process, order, labels, events.size, shift)

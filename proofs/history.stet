@@ -17,9 +17,9 @@ pub proof fn reset_keeps_doubts(
 }
 
 pub proof fn pilot_keeps_doubts(process: Process, limit: F64?, events: [Event], pilot: Run) {
-  spec lessons = counted(process, limit, events)
+  spec applied = applied_events(process, limit, events)
 
-  claim if not determine(process, replayed(process, lessons).labels, lessons, pilot.labels) {
+  claim if not events_determine(process, replayed(process, applied).labels, applied, pilot.labels) {
     every label: Label {
       if is_in_doubt(process, limit, events, label) {
         is_in_doubt(process, limit, events + [:run(pilot)], label)
@@ -29,19 +29,19 @@ pub proof fn pilot_keeps_doubts(process: Process, limit: F64?, events: [Event], 
 }
 
 // The events that count are the same, but for the results whose verdicts say that they're held.
-pub proof fn counted_by_verdicts(process: Process, limit: F64?, events: [Event]) {
+pub proof fn applied_by_verdicts(process: Process, limit: F64?, events: [Event]) {
   decreases events.size
 
   claim every at, event in events {
     is_held = last_verdict(process, limit, events[..at + 1]) is some(:held(_))
     identical(
-      counted(process, limit, events)[at],
+      applied_events(process, limit, events)[at],
       if is_held { without_result(event) } else { event },
     )
   }
 
   if events.size > 0 {
-    counted_by_verdicts(process, limit, events[..events.size - 1])
+    applied_by_verdicts(process, limit, events[..events.size - 1])
   }
 }
 

@@ -36,14 +36,14 @@ pub proof fn still_fits(before: Knowledge, after: Knowledge, process: Process, e
   prove every order: Set<Label> {
     if extends(order, after.labels) {
       every sum: Sum {
-        after.knows(sum) == determine_sum(process, order, events, sum)
+        after.knows(sum) == events_determine_sum(process, order, events, sum)
       }
     }
   } by {
     if events[events.size - 1] is :run(run) { same_slots(process, order, after.labels, run.labels) }
 
     prove every sum: Sum {
-      after.knows(sum) == determine_sum(process, order, events, sum)
+      after.knows(sum) == events_determine_sum(process, order, events, sum)
     } by {
       inference.by_last_event(process, order, events, sum)
     }

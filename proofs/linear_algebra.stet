@@ -48,7 +48,7 @@ proof fn hidden_sums(
     }
   }
 
-  require determine_sum(process, order, events[..count], sum)
+  require events_determine_sum(process, order, events[..count], sum)
   decreases count
 
   claim sum.value(slot => slot_shift(order, count, shift, slot)) == 0
@@ -90,7 +90,7 @@ proof fn hidden_sums(
         value_of_run(process, order, run.labels, last, shift)
         prove every mix: Mix {
           if mix.first != 0
-              and determine_sum(process, order, events[..last], mixed(mix, sum, measured)) {
+              and events_determine_sum(process, order, events[..last], mixed(mix, sum, measured)) {
             sum.value(slot => slot_shift(order, last, shift, slot)) == 0
           }
         } by {
@@ -140,7 +140,7 @@ proof fn stays_determined(
 
   decreases events.size
 
-  claim determine_sum(process, order, events, sum)
+  claim events_determine_sum(process, order, events, sum)
 
   by_last_event(process, order, events, sum)
   earlier = events[..events.size - 1]
@@ -162,7 +162,7 @@ proof fn nothing_is_determined(process: Process, order: Set<Label>, events: [Eve
   require sum.is_within(0)
   decreases events.size
 
-  claim determine_sum(process, order, events, sum)
+  claim events_determine_sum(process, order, events, sum)
 
   by_last_event(process, order, events, sum)
   if events.size > 0 {

@@ -11,7 +11,7 @@ proof fn effects_of_reset(before: Controller, after: Controller, label: Label) {
   claim identical(after.counted_events(), before.counted_events() + [:reset(label)])
   claim every labels: List<Text> {
     if is_among(description, labels, label) {
-      not determine(description, after.labels(), after.counted_events(), labels)
+      not events_determine(description, after.labels(), after.counted_events(), labels)
     }
   } by {
     inference.by_last_event(
@@ -43,8 +43,8 @@ proof fn effects_of_reset(before: Controller, after: Controller, label: Label) {
         after.history.knowledge.next_mean(description, labels),
         before.history.knowledge.next_mean(description, labels),
       )
-        and determine(description, after.labels(), after.counted_events(), labels)
-          == determine(description, after.labels(), before.counted_events(), labels)
+        and events_determine(description, after.labels(), after.counted_events(), labels)
+          == events_determine(description, after.labels(), before.counted_events(), labels)
     }
   } by {
     knowledge.keeps_next_mean(

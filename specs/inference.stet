@@ -7,15 +7,25 @@ import ./sums { Mix, Sum, mixed, sum_of }
 
 // Whether the measured runs determine the total bias of a run with these labels. The order only
 // numbers the biases, and has to have every label that was run.
-pub spec fn determine(process: Process, order: Set<Label>, events: [Event], names: [Text]) -> Bool {
-  determine_sum(process, order, events, run_sum(process, order, names))
+pub spec fn events_determine(
+  process: Process,
+  order: Set<Label>,
+  events: [Event],
+  names: [Text],
+) -> Bool {
+  events_determine_sum(process, order, events, run_sum(process, order, names))
 }
 
 // One mix for each measured run, from the latest to the first.
 spec data Mixes { list: [Mix] }
 
 // A sum is determined if it's a linear combination of the measured runs.
-pub spec fn determine_sum(process: Process, order: Set<Label>, events: [Event], sum: Sum) -> Bool {
+pub spec fn events_determine_sum(
+  process: Process,
+  order: Set<Label>,
+  events: [Event],
+  sum: Sum,
+) -> Bool {
   opaque
 
   any mixes: Mixes { cancels_out(process, order, events, sum, mixes.list) }
@@ -75,14 +85,14 @@ pub spec fn slot_in(order: Set<Label>, label: Label) -> Int {
 pub proof fn by_last_event(process: Process, order: Set<Label>, events: [Event], sum: Sum) {
   spec earlier = events[..max(events.size - 1, 0)]
 
-  claim determine_sum(process, order, events, sum) == match events.last() {
+  claim events_determine_sum(process, order, events, sum) == match events.last() {
     none => sum.is_within(0)
     some(:reset(label)) =>
-      sum.times(slot_in(order, label)) == 0 and determine_sum(process, order, earlier, sum)
-    some(:run(run)) if run.measured is none => determine_sum(process, order, earlier, sum)
+      sum.times(slot_in(order, label)) == 0 and events_determine_sum(process, order, earlier, sum)
+    some(:run(run)) if run.measured is none => events_determine_sum(process, order, earlier, sum)
     some(:run(run)) => any mix: Mix {
       mix.first != 0
-        and determine_sum(
+        and events_determine_sum(
           process,
           order,
           earlier,
@@ -97,7 +107,7 @@ pub proof fn by_last_event(process: Process, order: Set<Label>, events: [Event],
       every mixes: Mixes {
         if mix.first != 0
             and cancels_out(process, order, earlier, mixed(mix, sum, measured), mixes.list) {
-          determine_sum(process, order, events, sum)
+          events_determine_sum(process, order, events, sum)
         }
       }
     } by {
@@ -109,7 +119,7 @@ pub proof fn by_last_event(process: Process, order: Set<Label>, events: [Event],
       if cancels_out(process, order, events, sum, mixes.list) {
         mixes.list.first() is some(mix)
           and mix.first != 0
-          and determine_sum(process, order, earlier, mixed(mix, sum, measured))
+          and events_determine_sum(process, order, earlier, mixed(mix, sum, measured))
       }
     } by {
       shown_by(process, order, earlier, mixed(mixes.list[0], sum, measured), Mixes {
@@ -126,7 +136,7 @@ pub proof fn by_last_event(process: Process, order: Set<Label>, events: [Event],
 proof fn shown_by(process: Process, order: Set<Label>, events: [Event], sum: Sum, mixes: Mixes) {
   require cancels_out(process, order, events, sum, mixes.list)
 
-  claim determine_sum(process, order, events, sum)
+  claim events_determine_sum(process, order, events, sum)
 }
 
 // A run's sum doesn't count a label that the run doesn't have.

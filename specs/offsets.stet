@@ -2,9 +2,10 @@
 
 part of offsets
 
-// The runs and resets, as if the results that are held had never been reported.
+// The runs and resets, as if the results that are held had never been reported. Confirmed results
+// count too, so this has more than those whose verdict is :counted.
 pub spec fn Controller.counted_events(self) -> [Event] {
-  history.counted(@process(), @limit(), @events())
+  history.applied_events(@process(), @limit(), @events())
 }
 
 pub spec fn Controller.in_doubt_among(self, labels: [Label]) -> [Label] {

@@ -88,9 +88,9 @@ fn Shop.run(edit self, tank: Int, metal: Int, result: F64?) {
   slots = [0, tank, metal]
   shares = @covariance.map(row => total(row, slots))
   variance = total(shares, slots).add(squared(0.1))
-  surprise = fixed(measured).sub(fixed(25.0)).sub(total(@means, slots))
+  error = fixed(measured).sub(fixed(25.0)).sub(total(@means, slots))
   for row, share in shares {
-    @means[row] = @means[row].add(scaled(share, surprise, variance))
+    @means[row] = @means[row].add(scaled(share, error, variance))
     for column, edit cell in @covariance[row] {
       cell = cell.sub(scaled(share, shares[column], variance))
     }

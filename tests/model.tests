@@ -134,17 +134,17 @@ pub fn Model.is_in_doubt(self, factor: Int, label: Text, verdicts: [Verdict]) ->
 }
 
 fn Model.is_pilot(self, job: Int, verdicts: [Verdict]) -> Bool {
-  not is_determined(@counted_by(verdicts[..job]), @jobs[job].usages)
+  raises_rank(@jobs_that_count_given(verdicts[..job]), @jobs[job].usages)
 }
 
 fn Model.jobs_that_count(self) -> List<Job> {
   // Judging every job is too slow for the largest shops, which have no limit.
   if @limit is none { return @jobs.filter(job => job.measured is not none) }
-  @counted_by(@verdicts())
+  @jobs_that_count_given(@verdicts())
 }
 
 // Those of the first few jobs that count, given their verdicts.
-fn Model.counted_by(self, verdicts: [Verdict]) -> List<Job> {
+fn Model.jobs_that_count_given(self, verdicts: [Verdict]) -> List<Job> {
   var jobs = List<Job>()
   for at, verdict in verdicts {
     if verdict is :counted(_) | :confirmed(_) { jobs.push(@jobs[at]) }
@@ -174,14 +174,14 @@ fn Model.estimate_from(self, measured: [Job], sum: Sum) -> (F64, F64) {
   (-errors[last], matrix[last][last])
 }
 
-pub fn Model.determines(self, labels: [Text]) -> Bool {
-  is_determined(@jobs_that_count(), @next_usages(labels))
+pub fn Model.needs_pilot(self, labels: [Text]) -> Bool {
+  raises_rank(@jobs_that_count(), @next_usages(labels))
 }
 
-// A run is determined if its row would add nothing to the rank of the design matrix.
-fn is_determined(jobs: [Job], usages: List<Usage>) -> Bool {
+// A run is a pilot if its row would add to the rank of the design matrix.
+fn raises_rank(jobs: [Job], usages: List<Usage>) -> Bool {
   measured = jobs.map(job => job.usages)
-  rank(measured) == rank(measured + [usages])
+  rank(measured) != rank(measured + [usages])
 }
 
 // By Bareiss's elimination, in which every division is exact.

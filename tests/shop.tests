@@ -136,7 +136,7 @@ fn busy_shop(factor_count: FactorCount, seed: u32, day: Day) -> Shop {
 
 fn Shop.check_advice(self, labels: [Text]) {
   advice = @controller.recommend(labels, 31.0)
-  expect (advice is :needs_pilot(_)) == not @model.determines(labels)
+  expect (advice is :needs_pilot(_)) == @model.needs_pilot(labels)
 
   (mean, variance) = @model.next_bias(labels)
   guess = advice.best_guess()
@@ -319,7 +319,7 @@ test "a shop with many labels agrees with the model" {
     for _ in 0..4 { shop.step() }
     labels = shop.pick_labels_near_a_run()
     needs_pilot = shop.controller.recommend(labels, 31.0) is :needs_pilot(_)
-    expect needs_pilot == not shop.model.determines(labels)
+    expect needs_pilot == shop.model.needs_pilot(labels)
     pilots += Int(needs_pilot)
     if round % 25 == 24 {
       shop.check_advice(labels)
