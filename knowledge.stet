@@ -14,7 +14,7 @@ import ./specs/sums { Mix, Sum, mixed, sum_of }
 // One value of a factor, such as the machine "M1".
 pub data Label { factor: Text, name: Text }
 
-// The labels are in the order of the process's factors.
+// The labels are given by their names, in the order of the process's factors.
 pub data Run {
   name: Text,
   labels: List<Text>,
@@ -30,21 +30,21 @@ pub Run is Json { omits_defaults = true }
 pub type Event = run(Run) | reset(Label)
 
 // A run's label for one factor. The loops below use this, since a list would copy every name.
-inline fn label_of(process: Process, names: [Text], at: Int) -> Label {
-  proved require 0 <= at < names.size and names.size == process.factors.size
+inline fn label_of(process: Process, label_names: [Text], at: Int) -> Label {
+  proved require 0 <= at < label_names.size and label_names.size == process.factors.size
 
-  Label { factor: process.factors[at].name, name: names[at] }
+  Label { factor: process.factors[at].name, name: label_names[at] }
 }
 
 // A run's labels, in the order of the factors.
-pub fn labels_of(process: Process, names: [Text]) -> List<Label> {
-  proved require names.size == process.factors.size
+pub fn labels_of(process: Process, label_names: [Text]) -> List<Label> {
+  proved require label_names.size == process.factors.size
 
-  claim every label: Label { result.has(label) == is_among(process, names, label) }
-  claim result.size == names.size
-    and every at, label in result { label == label_at(process, names, at) }
+  claim every label: Label { result.has(label) == is_among(process, label_names, label) }
+  claim result.size == label_names.size
+    and every at, label in result { label == label_at(process, label_names, at) }
 
-  List.filled_by(names.size, at => label_of(process, names, at))
+  List.filled_by(label_names.size, at => label_of(process, label_names, at))
 }
 
 const common_slot = 0
@@ -85,17 +85,17 @@ pub fn Knowledge.common_bias(self) -> Estimate { @estimator.estimate_one(common_
 pub fn Knowledge.bias(self, label: Label) -> Estimate? { @estimator.estimate_one(try @slot(label)) }
 
 // Estimates the total bias of a run with these labels, if it were the next one.
-pub fn Knowledge.next_bias(self, process: Process, labels: [Text]) -> Estimate {
-  proved require labels.size == process.factors.size
+pub fn Knowledge.next_bias(self, process: Process, label_names: [Text]) -> Estimate {
+  proved require label_names.size == process.factors.size
 
-  claim identical(result.mean, @next_mean(process, labels))
+  claim identical(result.mean, @next_mean(process, label_names))
 
   var slots: List<Int> = [common_slot], added_variance = 0.0
   for at, factor in process.factors {
-    invariant slots == known_slots(process, @labels, labels, at)
+    invariant slots == known_slots(process, @labels, label_names, at)
 
     added_variance += factor.drift.powi(2)
-    match @slot(label_of(process, labels, at)) {
+    match @slot(label_of(process, label_names, at)) {
       some(slot) => slots.push(slot)
       none => added_variance += factor.spread.powi(2)
     }
@@ -106,22 +106,22 @@ pub fn Knowledge.next_bias(self, process: Process, labels: [Text]) -> Estimate {
 }
 
 // The pilot test. A run needs one unless the measured runs determine the total bias of its labels.
-pub fn Knowledge.needs_pilot(self, process: Process, labels: [Text]) -> Bool {
-  proved require labels.size == process.factors.size
+pub fn Knowledge.needs_pilot(self, process: Process, label_names: [Text]) -> Bool {
+  proved require label_names.size == process.factors.size
 
-  claim result == not @knows(run_sum(process, @labels, labels))
+  claim result == not @knows(run_sum(process, @labels, label_names))
   claim if not result {
     every at, factor in process.factors {
-      @labels.has(Label { factor: factor.name, name: labels[at] })
+      @labels.has(Label { factor: factor.name, name: label_names[at] })
     }
   }
 
-  proof sums.times_of_slots(run_slots(process, @labels, labels))
+  proof sums.times_of_slots(run_slots(process, @labels, label_names))
   var slots: List<Int> = [common_slot]
-  for at in 0..labels.size {
-    invariant slots == run_slots(process, @labels, labels)[..1 + at]
+  for at in 0..label_names.size {
+    invariant slots == run_slots(process, @labels, label_names)[..1 + at]
 
-    slots.push(@slot(label_of(process, labels, at)) else return true)
+    slots.push(@slot(label_of(process, label_names, at)) else return true)
   }
 
   not @blind_spots.spare_sum_of(slots)
@@ -140,14 +140,14 @@ fn Knowledge.apply_run(edit self, process: Process, run: Run) {
 }
 
 // Adds the labels that are new, lets each drift, and returns the slots of the run's biases.
-fn Knowledge.use_labels(edit self, process: Process, names: [Text]) -> List<Int> {
-  proved require names.size == process.factors.size
+fn Knowledge.use_labels(edit self, process: Process, label_names: [Text]) -> List<Int> {
+  proved require label_names.size == process.factors.size
 
-  claim result == run_slots(process, @labels, names)
+  claim result == run_slots(process, @labels, label_names)
     and every slot in result { @estimator.has(slot) }
   claim extends(@labels, old @labels)
   claim every label: Label {
-    @labels.has(label) == (old @labels.has(label) or is_among(process, names, label))
+    @labels.has(label) == (old @labels.has(label) or is_among(process, label_names, label))
   }
 
   claim every sum: Sum { @knows(sum) == (old self).knows(sum) }
@@ -160,11 +160,11 @@ fn Knowledge.use_labels(edit self, process: Process, names: [Text]) -> List<Int>
 
     // Adding a label never moves the slots of the earlier ones.
     invariant every i in 0..at {
-      @labels.has(label_at(process, names, i))
-        and slots[1 + i] == slot_in(@labels, label_at(process, names, i))
+      @labels.has(label_at(process, label_names, i))
+        and slots[1 + i] == slot_in(@labels, label_at(process, label_names, i))
     }
 
-    slot = @slot_or_add(label_of(process, names, at), factor.spread)
+    slot = @slot_or_add(label_of(process, label_names, at), factor.spread)
     @estimator.drift(slot, factor.drift.powi(2))
     slots.push(slot)
   }
@@ -219,8 +219,10 @@ fn Knowledge.slot_or_add(edit self, take label: Label, spread: F64) -> Int {
 // These definitions are only for claims.
 
 // Whether a label is one of a run's, whose names are in the order of the factors.
-pub spec fn is_among(process: Process, names: [Text], label: Label) -> Bool {
-  any at, factor in process.factors { factor.name == label.factor and names.get(at) == label.name }
+pub spec fn is_among(process: Process, label_names: [Text], label: Label) -> Bool {
+  any at, factor in process.factors {
+    factor.name == label.factor and label_names.get(at) == label.name
+  }
 }
 
 pub spec fn Event.runs(self, process: Process, label: Label) -> Bool {
@@ -295,16 +297,21 @@ pub spec fn Knowledge.keeps_other_means(self, before: Knowledge, label: Label) -
 }
 
 // The bias that's expected of a run with these labels.
-pub spec fn Knowledge.next_mean(self, process: Process, names: [Text]) -> F64 {
-  @estimator.mean_of(known_slots(process, @labels, names, process.factors.size)).rounded
+pub spec fn Knowledge.next_mean(self, process: Process, label_names: [Text]) -> F64 {
+  @estimator.mean_of(known_slots(process, @labels, label_names, process.factors.size)).rounded
 }
 
 // The common slot, and those of a run's first few labels, apart from any that are new.
-spec fn known_slots(process: Process, labels: Set<Label>, names: [Text], count: Int) -> [Int] {
+spec fn known_slots(
+  process: Process,
+  labels: Set<Label>,
+  label_names: [Text],
+  count: Int,
+) -> [Int] {
   claim every slot in result { 0 <= slot <= labels.size }
 
   if count <= 0 { return [common_slot] }
-  label = label_at(process, names, count - 1)
-  earlier = known_slots(process, labels, names, count - 1)
+  label = label_at(process, label_names, count - 1)
+  earlier = known_slots(process, labels, label_names, count - 1)
   if labels.has(label) { earlier + [slot_in(labels, label)] } else { earlier }
 }

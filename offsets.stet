@@ -365,22 +365,22 @@ pub fn Controller.reset(edit self, label: Label) fails Problem {
   claim every name: Text { identical(@verdict(name), (old self).verdict(name)) }
 
   // Nor is the advice for a combination without this label, apart from its uncertainties.
-  claim every labels: List<Text> {
+  claim every label_names: List<Text> {
     every target: F64 {
-      if not is_among(@process(), labels, label)
-          and (old self).recommend(labels, target) returns before
-          and @recommend(labels, target) returns after {
+      if not is_among(@process(), label_names, label)
+          and (old self).recommend(label_names, target) returns before
+          and @recommend(label_names, target) returns after {
         before.is_same_but_for_uncertainty(after)
       }
     }
   }
 
   // Every combination that has it needs a pilot.
-  claim every labels: List<Text> {
+  claim every label_names: List<Text> {
     every target: F64 {
       if succeeds
-          and is_among(@process(), labels, label)
-          and @recommend(labels, target) returns advice {
+          and is_among(@process(), label_names, label)
+          and @recommend(label_names, target) returns advice {
         advice is :needs_pilot(_)
       }
     }
@@ -467,7 +467,7 @@ fn Controller.add_run(edit self, take run: Run) fails Problem {
   @history.add(:run(run))
 }
 
-fn Controller.check_labels(self, labels: [Text]) fails Problem {
+fn Controller.check_labels(self, label_names: [Text]) fails Problem {
   expected = @process().factors.size
-  if labels.size != expected { fail :wrong_label_count(expected, labels.size) }
+  if label_names.size != expected { fail :wrong_label_count(expected, label_names.size) }
 }

@@ -9,9 +9,9 @@ const shop = Process {
 }
 
 // With no bias, the setting of 40 would give 100.
-fn Controller.measure(edit self, labels: [Text], measured: F64) {
+fn Controller.measure(edit self, label_names: [Text], measured: F64) {
   name = "run {@events().size}"
-  @start_run(name, labels, 40)
+  @start_run(name, label_names, 40)
   @report(name, measured)
 }
 
@@ -66,12 +66,12 @@ test "a target that no setting can reach is flagged, but a pilot comes first" {
 test "a target that's exactly half a step outside is in range" {
   increments = Increments { lowest: 0.2, highest: 0.7, step: 0.3 }
   var controller = Controller(Process { ..shop, gain: 1.0, baseline: 0.0, increments })
-  labels: List<Text> = ["M1", "steel"]
-  controller.measure(labels, 40.0)
-  expect controller.recommend(labels, 0.05) is :ready(low) and low.setting == 0.2
-  expect controller.recommend(labels, 0.35) is :ready(tied) and tied.setting == 0.2
-  expect controller.recommend(labels, 0.65) is :ready(high) and high.setting == 0.5
-  expect controller.recommend(labels, each(0.049999999, 0.650000001)) is :out_of_range(_)
+  label_names: List<Text> = ["M1", "steel"]
+  controller.measure(label_names, 40.0)
+  expect controller.recommend(label_names, 0.05) is :ready(low) and low.setting == 0.2
+  expect controller.recommend(label_names, 0.35) is :ready(tied) and tied.setting == 0.2
+  expect controller.recommend(label_names, 0.65) is :ready(high) and high.setting == 0.5
+  expect controller.recommend(label_names, each(0.049999999, 0.650000001)) is :out_of_range(_)
 }
 
 test "with a negative gain, a high result calls for a higher setting" {

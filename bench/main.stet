@@ -23,10 +23,14 @@ fn simulate_plant(run_count: Int, label_count: Int, max_delay: Int, limit: F64?)
   var controller = Controller(plant), rng = random.new(1), due = Map<Int, List<Int>>()
   controller.set_limit(limit)
   for run in 0..run_count {
-    labels = plant.factors.map(_ => "{rng.below(label_count)}")
-    controller.start_run("{run}", labels, controller.recommend(labels, 100.0).best_guess().setting)
+    label_names = plant.factors.map(_ => "{rng.below(label_count)}")
+    controller.start_run(
+      "{run}",
+      label_names,
+      controller.recommend(label_names, 100.0).best_guess().setting,
+    )
     if rng.chance(0.001) {
-      controller.reset(Label { factor: "machine", name: labels[0] })
+      controller.reset(Label { factor: "machine", name: label_names[0] })
     }
 
     if rng.chance(0.99) {

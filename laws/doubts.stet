@@ -2,10 +2,10 @@
 
 part of proved
 
-pub proof fn never_ready_while_in_doubt(controller: Controller, labels: [Text], target: F64) {
-  claim if controller.recommend(labels, target) returns advice and advice is :ready(_) {
+pub proof fn never_ready_while_in_doubt(controller: Controller, label_names: [Text], target: F64) {
+  claim if controller.recommend(label_names, target) returns advice and advice is :ready(_) {
     every label in controller.labels_in_doubt() {
-      not is_among(controller.process(), labels, label)
+      not is_among(controller.process(), label_names, label)
     }
   }
 }
@@ -14,20 +14,20 @@ pub proof fn never_ready_while_in_doubt(controller: Controller, labels: [Text], 
 pub fn run_a_pilot(
   controller: Controller,
   name: Str,
-  labels: [Text],
+  label_names: [Text],
   setting: Setting,
   measured: F64,
 ) -> Controller {
   claim every target: F64 {
-    if succeeds and controller.recommend(labels, target) returns :needs_pilot(_) {
+    if succeeds and controller.recommend(label_names, target) returns :needs_pilot(_) {
       every label in controller.labels_in_doubt() { result.labels_in_doubt().has(label) }
     }
   }
 
   var piloted = copy controller
-  piloted.start_run(name, labels, setting)
+  piloted.start_run(name, label_names, setting)
   piloted.report(name, measured)
-  spec pilot = Run { name, labels, setting, measured }
+  spec pilot = Run { name, labels: label_names, setting, measured }
   prove identical(piloted.events(), controller.events() + [:run(pilot)])
   proof history.pilot_keeps_doubts(
     controller.process(),

@@ -20,15 +20,15 @@ pub proof fn a_held_result_teaches_nothing(
   told: Controller,
   untold: Controller,
   label: Label,
-  labels: [Text],
+  label_names: [Text],
   target: F64,
 ) {
   require lacks_held_results(told, untold)
 
   claim identical(told.bias(label), untold.bias(label))
   claim identical(told.common_bias(), untold.common_bias())
-  claim if told.recommend(labels, target) returns advice {
-    untold.recommend(labels, target) returns other
+  claim if told.recommend(label_names, target) returns advice {
+    untold.recommend(label_names, target) returns other
       and identical(advice.best_guess(), other.best_guess())
       and (advice is :needs_pilot(_)) == (other is :needs_pilot(_))
   }

@@ -13,13 +13,13 @@ pub spec fn have_same_record(a: Controller, b: Controller) -> Bool {
 pub proof fn same_events_give_the_same_advice(
   a: Controller,
   b: Controller,
-  labels: [Text],
+  label_names: [Text],
   target: F64,
 ) {
   require have_same_record(a, b)
 
-  claim if a.recommend(labels, target) returns advice {
-    identical(b.recommend(labels, target), advice)
+  claim if a.recommend(label_names, target) returns advice {
+    identical(b.recommend(label_names, target), advice)
   }
 }
 
@@ -86,7 +86,7 @@ fn report_one_by_one(edit controller: Controller, sheet: [Entry]) -> RefusedEntr
 }
 
 pub type Call =
-  | start_run(name: Text, labels: List<Text>, setting: Setting)
+  | start_run(name: Text, label_names: List<Text>, setting: Setting)
   | report(name: Text, measured: F64)
   | confirm(name: Text)
   | reset(Label)
@@ -94,7 +94,7 @@ pub type Call =
 
 fn make(edit controller: Controller, call: Call) {
   match call {
-    :start_run(name, labels, setting) => controller.start_run(name, labels, setting)
+    :start_run(name, label_names, setting) => controller.start_run(name, label_names, setting)
     :report(name, measured) => controller.report(name, measured)
     :confirm(name) => controller.confirm(name)
     :reset(label) => controller.reset(label)

@@ -19,11 +19,11 @@ proof fn known_given(knowledge: Knowledge, measured: Sum, sum: Sum) {
   }
 }
 
-proof fn same_slots(process: Process, order: Set<Label>, labels: Set<Label>, names: [Text]) {
+proof fn same_slots(process: Process, order: Set<Label>, labels: Set<Label>, label_names: [Text]) {
   require extends(order, labels)
-  require every at in 0..process.factors.size { labels.has(label_at(process, names, at)) }
+  require every at in 0..process.factors.size { labels.has(label_at(process, label_names, at)) }
 
-  claim run_slots(process, order, names) == run_slots(process, labels, names)
+  claim run_slots(process, order, label_names) == run_slots(process, labels, label_names)
 }
 
 pub proof fn still_fits(before: Knowledge, after: Knowledge, process: Process, events: [Event]) {
@@ -55,14 +55,14 @@ pub proof fn keeps_next_mean(
   after: Knowledge,
   process: Process,
   label: Label,
-  names: [Text],
+  label_names: [Text],
 ) {
   require after.keeps_other_means(before, label)
-  require names.size == process.factors.size, not is_among(process, names, label)
+  require label_names.size == process.factors.size, not is_among(process, label_names, label)
 
-  claim identical(after.next_mean(process, names), before.next_mean(process, names))
+  claim identical(after.next_mean(process, label_names), before.next_mean(process, label_names))
 
-  slots = known_slots(process, before.labels, names, names.size)
+  slots = known_slots(process, before.labels, label_names, label_names.size)
   prove every slot in slots {
     identical(after.estimator.means.get(slot), before.estimator.means.get(slot))
   }

@@ -15,20 +15,20 @@ spec fn slot_shift(order: Set<Label>, position: Int, shift: Shift, slot: Int) ->
 proof fn value_of_run(
   process: Process,
   order: Set<Label>,
-  labels: [Text],
+  label_names: [Text],
   position: Int,
   shift: Shift,
 ) {
-  require every at in 0..process.factors.size { order.has(label_at(process, labels, at)) }
+  require every at in 0..process.factors.size { order.has(label_at(process, label_names, at)) }
 
-  claim run_sum(process, order, labels).value(slot => slot_shift(order, position, shift, slot))
-    == total_shift(process, labels, position, shift)
+  claim run_sum(process, order, label_names).value(slot => slot_shift(order, position, shift, slot))
+    == total_shift(process, label_names, position, shift)
 
-  slots = run_slots(process, order, labels)
+  slots = run_slots(process, order, label_names)
   sums.value_of_slots(slots, slot => slot_shift(order, position, shift, slot))
   prove every at in 0..process.factors.size {
     slot_shift(order, position, shift, slots[1 + at])
-      == shift.at(position, label_at(process, labels, at))
+      == shift.at(position, label_at(process, label_names, at))
   }
 }
 
@@ -109,15 +109,15 @@ spec fn only(label: Label, since: Int) -> Shift {
 
 proof fn shift_of_one_label(
   process: Process,
-  labels: [Text],
+  label_names: [Text],
   position: Int,
   label: Label,
   since: Int,
 ) {
-  require labels.size == process.factors.size
+  require label_names.size == process.factors.size
 
-  claim (total_shift(process, labels, position, only(label, since)) != 0)
-    == (position >= since and is_among(process, labels, label))
+  claim (total_shift(process, label_names, position, only(label, since)) != 0)
+    == (position >= since and is_among(process, label_names, label))
 }
 
 // Any sum that's the same as a measured run's stays determined, while none of its slots is reset.

@@ -9,23 +9,24 @@ proof fn effects_of_reset(before: Controller, after: Controller, label: Label) {
   require after.history.knowledge.keeps_other_means(before.history.knowledge, label)
 
   claim identical(after.counted_events(), before.counted_events() + [:reset(label)])
-  claim every labels: List<Text> {
-    if is_among(description, labels, label) {
-      not events_determine(description, after.labels(), after.counted_events(), labels)
+  claim every label_names: List<Text> {
+    if is_among(description, label_names, label) {
+      not events_determine(description, after.labels(), after.counted_events(), label_names)
     }
   } by {
     inference.by_last_event(
       description,
       after.labels(),
       after.counted_events(),
-      inference.run_sum(description, after.labels(), labels),
+      inference.run_sum(description, after.labels(), label_names),
     )
   }
 
-  claim every labels: List<Text> {
-    if labels.size == description.factors.size and not is_among(description, labels, label) {
-      after.in_doubt_among(labels_of(description, labels))
-        == before.in_doubt_among(labels_of(description, labels))
+  claim every label_names: List<Text> {
+    if label_names.size == description.factors.size
+        and not is_among(description, label_names, label) {
+      after.in_doubt_among(labels_of(description, label_names))
+        == before.in_doubt_among(labels_of(description, label_names))
     }
   } by {
     history.reset_keeps_doubts(
@@ -33,29 +34,30 @@ proof fn effects_of_reset(before: Controller, after: Controller, label: Label) {
       after.limit(),
       before.events(),
       label,
-      labels_of(description, labels),
+      labels_of(description, label_names),
     )
   }
 
-  claim every labels: List<Text> {
-    if labels.size == description.factors.size and not is_among(description, labels, label) {
+  claim every label_names: List<Text> {
+    if label_names.size == description.factors.size
+        and not is_among(description, label_names, label) {
       identical(
-        after.history.knowledge.next_mean(description, labels),
-        before.history.knowledge.next_mean(description, labels),
+        after.history.knowledge.next_mean(description, label_names),
+        before.history.knowledge.next_mean(description, label_names),
       )
-        and events_determine(description, after.labels(), after.counted_events(), labels)
-          == events_determine(description, after.labels(), before.counted_events(), labels)
+        and events_determine(description, after.labels(), after.counted_events(), label_names)
+          == events_determine(description, after.labels(), before.counted_events(), label_names)
     }
   } by {
     knowledge.keeps_next_mean(
-      before.history.knowledge, after.history.knowledge, description, label, labels,
+      before.history.knowledge, after.history.knowledge, description, label, label_names,
     )
-    inference.has_no_other_slot(description, after.labels(), labels, label)
+    inference.has_no_other_slot(description, after.labels(), label_names, label)
     inference.by_last_event(
       description,
       after.labels(),
       after.counted_events(),
-      inference.run_sum(description, after.labels(), labels),
+      inference.run_sum(description, after.labels(), label_names),
     )
   }
 }

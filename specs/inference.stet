@@ -11,9 +11,9 @@ pub spec fn events_determine(
   process: Process,
   order: Set<Label>,
   events: [Event],
-  names: [Text],
+  label_names: [Text],
 ) -> Bool {
-  events_determine_sum(process, order, events, run_sum(process, order, names))
+  events_determine_sum(process, order, events, run_sum(process, order, label_names))
 }
 
 // One mix for each measured run, from the latest to the first.
@@ -55,23 +55,24 @@ spec fn cancels_out(
 }
 
 // A run's total bias is the common one, which is in slot 0, and one for each factor.
-pub spec fn run_sum(process: Process, order: Set<Label>, names: [Text]) -> Sum {
-  sum_of(run_slots(process, order, names))
+pub spec fn run_sum(process: Process, order: Set<Label>, label_names: [Text]) -> Sum {
+  sum_of(run_slots(process, order, label_names))
 }
 
-pub spec fn run_slots(process: Process, order: Set<Label>, names: [Text]) -> [Int] {
+pub spec fn run_slots(process: Process, order: Set<Label>, label_names: [Text]) -> [Int] {
   opaque
 
   claim result.size == 1 + process.factors.size and result[0] == 0
   claim every at in 0..process.factors.size {
-    result[1 + at] == slot_in(order, label_at(process, names, at))
+    result[1 + at] == slot_in(order, label_at(process, label_names, at))
   }
 
-  [0] + range_list(0, process.factors.size).map(at => slot_in(order, label_at(process, names, at)))
+  [0] + range_list(0, process.factors.size)
+    .map(at => slot_in(order, label_at(process, label_names, at)))
 }
 
-pub spec fn label_at(process: Process, names: [Text], at: Int) -> Label {
-  Label { factor: process.factors.get(at)?.name else "", name: names.get(at) else "" }
+pub spec fn label_at(process: Process, label_names: [Text], at: Int) -> Label {
+  Label { factor: process.factors.get(at)?.name else "", name: label_names.get(at) else "" }
 }
 
 // A label that was never run gets a slot that no run has.
@@ -140,9 +141,16 @@ proof fn shown_by(process: Process, order: Set<Label>, events: [Event], sum: Sum
 }
 
 // A run's sum doesn't count a label that the run doesn't have.
-pub proof fn has_no_other_slot(process: Process, order: Set<Label>, names: [Text], label: Label) {
-  require names.size == process.factors.size, not knowledge.is_among(process, names, label)
-  require order.has(label) or every at in 0..names.size { order.has(label_at(process, names, at)) }
+pub proof fn has_no_other_slot(
+  process: Process,
+  order: Set<Label>,
+  label_names: [Text],
+  label: Label,
+) {
+  require label_names.size == process.factors.size,
+    not knowledge.is_among(process, label_names, label)
+  require order.has(label)
+    or every at in 0..label_names.size { order.has(label_at(process, label_names, at)) }
 
-  claim run_sum(process, order, names).times(slot_in(order, label)) == 0
+  claim run_sum(process, order, label_names).times(slot_in(order, label)) == 0
 }

@@ -27,8 +27,8 @@ pub fn Model.new(factors: [Factor], baseline_spread: F64) -> Model {
   Model { factors, baseline_spread }
 }
 
-pub fn Model.start_run(edit self, labels: [Text], setting: Setting) {
-  usages = @next_usages(labels)
+pub fn Model.start_run(edit self, label_names: [Text], setting: Setting) {
+  usages = @next_usages(label_names)
   for factor, usage in usages { @latest[(factor, usage.label)] = usage }
   @jobs.push(Job { usages, setting: F64(setting), measured: none })
 }
@@ -57,10 +57,10 @@ pub fn Model.reset(edit self, factor: Int, label: Text) -> Bool {
   true
 }
 
-fn Model.next_usages(self, labels: [Text]) -> List<Usage> {
-  List.filled_by(labels.size, factor => {
-    usage = @latest.get((factor, labels[factor]))
-      else Usage { factor, label: labels[factor], resets: 0, runs: 0 }
+fn Model.next_usages(self, label_names: [Text]) -> List<Usage> {
+  List.filled_by(label_names.size, factor => {
+    usage = @latest.get((factor, label_names[factor]))
+      else Usage { factor, label: label_names[factor], resets: 0, runs: 0 }
     Usage { ..usage, runs: usage.runs + 1 }
   })
 }
@@ -81,8 +81,8 @@ fn Model.covariance(self, a: Sum, b: Sum) -> F64 {
   total
 }
 
-pub fn Model.next_bias(self, labels: [Text]) -> (F64, F64) {
-  @estimate(Sum { has_common: true, usages: @next_usages(labels) })
+pub fn Model.next_bias(self, label_names: [Text]) -> (F64, F64) {
+  @estimate(Sum { has_common: true, usages: @next_usages(label_names) })
 }
 
 pub fn Model.common_bias(self) -> (F64, F64) { @estimate(Sum { has_common: true, usages: [] }) }
@@ -174,8 +174,8 @@ fn Model.estimate_from(self, measured: [Job], sum: Sum) -> (F64, F64) {
   (-errors[last], matrix[last][last])
 }
 
-pub fn Model.needs_pilot(self, labels: [Text]) -> Bool {
-  raises_rank(@jobs_that_count(), @next_usages(labels))
+pub fn Model.needs_pilot(self, label_names: [Text]) -> Bool {
+  raises_rank(@jobs_that_count(), @next_usages(label_names))
 }
 
 // A run is a pilot if its row would add to the rank of the design matrix.

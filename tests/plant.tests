@@ -27,8 +27,8 @@ test "production stays on target, and misses by as much as the uncertainty says"
       controller.reset(Label { factor: "machine", name: "{machine}" })
     }
 
-    labels: List<Text> = ["{machine}", "{material}"]
-    advice = controller.recommend(labels, 100.0)
+    label_names: List<Text> = ["{machine}", "{material}"]
+    advice = controller.recommend(label_names, 100.0)
     guess = advice.best_guess()
     machines[machine] += 0.1 * rng.normal()
     bias = -4.0 + machines[machine] + materials[material]
@@ -37,7 +37,7 @@ test "production stays on target, and misses by as much as the uncertainty says"
     if advice is :ready(_) { misses.push(measured - 100.0) }
 
     // The lab has a backlog, which it works through in no order.
-    controller.start_run("{run}", labels, guess.setting)
+    controller.start_run("{run}", label_names, guess.setting)
     lab.push(("{run}", measured))
     if lab.size > 8 {
       (name, result) = lab.swap_remove(rng.below(lab.size))
@@ -58,15 +58,15 @@ fn miss_despite_typos(limit: F64?, seed: u32) -> F64 {
   controller.set_limit(limit)
   for run in 0..3000 {
     (machine, material) = (rng.below(5), rng.below(8))
-    labels: List<Text> = ["{machine}", "{material}"]
-    advice = controller.recommend(labels, 100.0)
+    label_names: List<Text> = ["{machine}", "{material}"]
+    advice = controller.recommend(label_names, 100.0)
     setting = advice.best_guess().setting
     machines[machine] += 0.1 * rng.normal()
     bias = machines[machine] + materials[material]
     measured = 20.0 + 2.0 * F64(setting) + bias + 0.5 * rng.normal()
     if advice is :ready(_) { misses.push(measured - 100.0) }
 
-    controller.start_run("{run}", labels, setting)
+    controller.start_run("{run}", label_names, setting)
     controller.report("{run}", if run % 500 == 250 { 10.0 * measured } else { measured })
   }
 
@@ -123,17 +123,17 @@ test "the most extreme processes that are accepted still find the right answer" 
   var controller = Controller(process), rng = random.new(1)
   for run in 0..200 {
     material = rng.below(4)
-    labels: List<Text> = ["{rng.below(3)}", "{material}"]
+    label_names: List<Text> = ["{rng.below(3)}", "{material}"]
     measured = noise * 1e6 * F64(material)
-    controller.start_run("{run}", labels, 0)
+    controller.start_run("{run}", label_names, 0)
     controller.report("{run}", measured)
 
-    guess = controller.recommend(labels, 0.0).best_guess()
+    guess = controller.recommend(label_names, 0.0).best_guess()
     expected_at_zero = -guess.ideal_setting * process.gain
     expect expected_at_zero.is_near(measured, noise)
     expect noise * 0.999 <= guess.result_uncertainty <= noise * 1.001e9
     if run % 20 == 19 {
-      controller.reset(Label { factor: "machine", name: labels[0] })
+      controller.reset(Label { factor: "machine", name: label_names[0] })
     }
   }
 }
@@ -152,13 +152,13 @@ test "a reset keeps the other uncertainties, however wide the spreads are" (seed
   var controller =
     Controller(Process { ..plant, factors, baseline_spread: scales[rng.below(5)], noise: 1.0 })
   for run in 0..40 {
-    labels = factors.map(_ => "{rng.below(3)}")
-    controller.start_run("{run}", labels, 0)
+    label_names = factors.map(_ => "{rng.below(3)}")
+    controller.start_run("{run}", label_names, 0)
     if rng.chance(0.9) { controller.report("{run}", rng.normal()) }
     if rng.chance(0.7) { continue }
 
     at = rng.below(3)
-    serviced = Label { factor: factors[at].name, name: labels[at] }
+    serviced = Label { factor: factors[at].name, name: label_names[at] }
     before = copy controller
     controller.reset(serviced)
     expect is_kept(controller.common_bias().uncertainty, before.common_bias().uncertainty)
@@ -205,13 +205,13 @@ test "the wildest results that are accepted leave every number finite" (seed: u3
   })
 
   for run in 0..60 {
-    labels = factors.map(_ => "{rng.below(3)}")
-    guess = controller.recommend(labels, pick(edit rng, numbers)).best_guess()
+    label_names = factors.map(_ => "{rng.below(3)}")
+    guess = controller.recommend(label_names, pick(edit rng, numbers)).best_guess()
     expect guess.ideal_setting.is_finite() and guess.setting_uncertainty.is_finite()
     expect guess.expected_result.is_finite() and guess.result_uncertainty.is_finite()
 
     setting = Setting.units(pick(edit rng, [Int.min_value(), 1, Int.max_value()]))
-    controller.start_run("{run}", labels, setting)
+    controller.start_run("{run}", label_names, setting)
     controller.report("{run}", pick(edit rng, numbers))
     expect controller.verdict("{run}")?.comparison() is some(comparison)
       and comparison.expected_result.is_finite()
@@ -220,7 +220,7 @@ test "the wildest results that are accepted leave every number finite" (seed: u3
 
     at = rng.below(3)
     if rng.chance(0.2) {
-      controller.reset(Label { factor: factors[at].name, name: labels[at] })
+      controller.reset(Label { factor: factors[at].name, name: label_names[at] })
     }
   }
 

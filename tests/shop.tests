@@ -44,7 +44,7 @@ fn Shop.new(factor_count: FactorCount, seed: u32, labels_per_factor: Int = 3) ->
 
 fn Shop.pick_name(edit self) -> Text { "{@rng.below(@labels_per_factor)}" }
 
-fn Shop.pick_labels(edit self) -> List<Text> {
+fn Shop.pick_label_names(edit self) -> List<Text> {
   List.filled_by(@controller.process().factors.size, _ => @pick_name())
 }
 
@@ -58,10 +58,10 @@ fn factor_of(label: Label) -> Int {
 }
 
 fn Shop.start_run(edit self) {
-  labels = @pick_labels()
+  label_names = @pick_label_names()
   setting = Setting(@rng.between(-5, 5))
-  @controller.start_run("{@run_count}", labels, setting)
-  @model.start_run(labels, setting)
+  @controller.start_run("{@run_count}", label_names, setting)
+  @model.start_run(label_names, setting)
   @run_count += 1
 }
 
@@ -134,11 +134,11 @@ fn busy_shop(factor_count: FactorCount, seed: u32, day: Day) -> Shop {
 
 // These compare the package with the model.
 
-fn Shop.check_advice(self, labels: [Text]) {
-  advice = @controller.recommend(labels, 31.0)
-  expect (advice is :needs_pilot(_)) == @model.needs_pilot(labels)
+fn Shop.check_advice(self, label_names: [Text]) {
+  advice = @controller.recommend(label_names, 31.0)
+  expect (advice is :needs_pilot(_)) == @model.needs_pilot(label_names)
 
-  (mean, variance) = @model.next_bias(labels)
+  (mean, variance) = @model.next_bias(label_names)
   guess = advice.best_guess()
   unbiased = model.baseline + model.gain * F64(guess.setting)
   expect guess.ideal_setting.is_near((31.0 - model.baseline - mean) / model.gain, 1e-9)
@@ -149,9 +149,9 @@ fn Shop.check_advice(self, labels: [Text]) {
   // The permitted settings go from -5.1 to 4.8.
   reachable = guess.ideal_setting.clamp(-5.1, 4.8)
   expect F64(guess.setting).is_near(reachable, 0.15 + 1e-9)
-  doubted = @labels_in_doubt(List.filled_by(labels.size, at => Label {
+  doubted = @labels_in_doubt(List.filled_by(label_names.size, at => Label {
     factor: all_factors[at].name,
-    name: labels[at],
+    name: label_names[at],
   }))
 
   expect advice is :needs_pilot(_)
@@ -211,8 +211,8 @@ test "the advice agrees with the model's" (factor_count: FactorCount, seed: u32)
   var shop = Shop(factor_count, seed)
   for _ in 0..80 {
     shop.step()
-    labels = shop.pick_labels()
-    shop.check_advice(labels)
+    label_names = shop.pick_label_names()
+    shop.check_advice(label_names)
   }
 }
 
@@ -236,8 +236,8 @@ test "the verdicts and their effects agree with the model's" (
   for _ in 0..80 {
     shop.step_with_limits()
     shop.check_verdicts()
-    labels = shop.pick_labels()
-    shop.check_advice(labels)
+    label_names = shop.pick_label_names()
+    shop.check_advice(label_names)
   }
 }
 
@@ -250,9 +250,9 @@ test "doubts come and go as the model's do" {
     shop.step()
     if shop.rng.chance(0.1) { shop.confirm() }
     shop.check_verdicts()
-    labels = shop.pick_labels()
-    shop.check_advice(labels)
-    doubts += Int(shop.controller.recommend(labels, 31.0) is :in_doubt(_, _))
+    label_names = shop.pick_label_names()
+    shop.check_advice(label_names)
+    doubts += Int(shop.controller.recommend(label_names, 31.0) is :in_doubt(_, _))
   }
 
   expect 0 < doubts < 140
@@ -283,9 +283,9 @@ test "wide spreads give the model's estimates too" (factor_count: FactorCount, s
     shop.step()
     expect shop.controller.common_bias().estimate.is_near(shop.model.common_bias().0, 1e-3)
 
-    labels = shop.pick_labels()
-    (mean, variance) = shop.model.next_bias(labels)
-    advice = shop.controller.recommend(labels, model.baseline)
+    label_names = shop.pick_label_names()
+    (mean, variance) = shop.model.next_bias(label_names)
+    advice = shop.controller.recommend(label_names, model.baseline)
     guess = advice.best_guess()
     expect guess.ideal_setting.is_near(-mean / model.gain, 1e-3)
 
@@ -303,11 +303,11 @@ test "wide spreads give the model's estimates too" (factor_count: FactorCount, s
 
 // Most combinations of many labels are undetermined for a long while. One that differs from a past
 // run in a single label could go either way.
-fn Shop.pick_labels_near_a_run(edit self) -> List<Text> {
+fn Shop.pick_label_names_near_a_run(edit self) -> List<Text> {
   name = "{@rng.below(@run_count)}"
-  var labels = copy (@controller.run(name) else panic("no such run")).labels
-  labels[@rng.below(labels.size)] = @pick_name()
-  labels
+  var label_names = copy (@controller.run(name) else panic("no such run")).labels
+  label_names[@rng.below(label_names.size)] = @pick_name()
+  label_names
 }
 
 // This goes on from when few runs are connected until most are, so both answers are common.
@@ -317,12 +317,12 @@ test "a shop with many labels agrees with the model" {
   var shop = Shop(factor_count, each(1, 2, 3), labels_per_factor), pilots = 0
   for round in 0..200 {
     for _ in 0..4 { shop.step() }
-    labels = shop.pick_labels_near_a_run()
-    needs_pilot = shop.controller.recommend(labels, 31.0) is :needs_pilot(_)
-    expect needs_pilot == shop.model.needs_pilot(labels)
+    label_names = shop.pick_label_names_near_a_run()
+    needs_pilot = shop.controller.recommend(label_names, 31.0) is :needs_pilot(_)
+    expect needs_pilot == shop.model.needs_pilot(label_names)
     pilots += Int(needs_pilot)
     if round % 25 == 24 {
-      shop.check_advice(labels)
+      shop.check_advice(label_names)
       label = shop.pick_label()
       shop.check_bias(label)
     }
@@ -344,8 +344,8 @@ fn Shop.check_same_as(edit self, other: Controller) {
   }
 
   for _ in 0..10 {
-    labels = @pick_labels()
-    expect @controller.recommend(labels, 31.0) == other.recommend(labels, 31.0)
+    label_names = @pick_label_names()
+    expect @controller.recommend(label_names, 31.0) == other.recommend(label_names, 31.0)
   }
 }
 
@@ -388,8 +388,8 @@ test "a held result teaches nothing" (factor_count: FactorCount, seed: u32) {
   expect untold.common_bias() == shop.controller.common_bias()
   for label in untold.labels() { expect untold.bias(label) == shop.controller.bias(label) }
   for _ in 0..10 {
-    labels = shop.pick_labels()
-    (a, b) = (untold.recommend(labels, 31.0), shop.controller.recommend(labels, 31.0))
+    label_names = shop.pick_label_names()
+    (a, b) = (untold.recommend(label_names, 31.0), shop.controller.recommend(label_names, 31.0))
     expect a.best_guess() == b.best_guess() and (a is :needs_pilot(_)) == (b is :needs_pilot(_))
   }
 }
@@ -400,10 +400,10 @@ test "a reset changes no advice for other machines" (factor_count: FactorCount, 
   var serviced = copy shop.controller
   serviced.reset(machine)
   for _ in 0..30 {
-    labels = shop.pick_labels()
-    before = shop.controller.recommend(labels, 31.0)
-    after = serviced.recommend(labels, 31.0)
-    if labels[0] == machine.name {
+    label_names = shop.pick_label_names()
+    before = shop.controller.recommend(label_names, 31.0)
+    after = serviced.recommend(label_names, 31.0)
+    if label_names[0] == machine.name {
       expect after is :needs_pilot(_)
       continue
     }
@@ -466,7 +466,7 @@ test "a sheet is like its entries one by one" (factor_count: FactorCount, seed: 
     sheet = shop.pick_sheet()
     accepted += Int(shop.check_sheet(sheet))
     shop.check_verdicts()
-    labels = shop.pick_labels()
-    shop.check_advice(labels)
+    label_names = shop.pick_label_names()
+    shop.check_advice(label_names)
   }
 }
