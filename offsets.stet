@@ -5,7 +5,7 @@ pub module
 
 must only panic explicitly
 
-part results, saving, specs/offsets, proofs/offsets
+part recording, saving, specs/offsets, proofs/offsets
 
 import json { Json }
 import ./estimator { Estimate }
@@ -450,24 +450,4 @@ pub fn Controller.from_json(text: [u8]) -> Controller fails Problem {
 
   saved = json.decode_saved<Saved>(text) catch e { fail :unreadable("{e}") }
   restore(saved.process, saved.limit, saved.events)
-}
-
-fn Controller.add_run(edit self, take run: Run) fails Problem {
-  claim succeeds
-    == ((old run).labels.size == @process().factors.size
-      and not old @positions.has((old run).name)
-      and has_usable_result(:run(old run)))
-  claim if succeeds { @has_added(old self, :run(old run)) } else { identical(self, old self) }
-
-  @check_labels(run.labels)
-  if @positions.has(run.name) { fail :duplicate_run(run.name) }
-  if run.measured is some(measured) and not is_usable(measured) { fail :unusable_number(measured) }
-  if run.is_confirmed and run.measured is none { fail :no_result(run.name) }
-  @positions[run.name] = @history.events.size
-  @history.add(:run(run))
-}
-
-fn Controller.check_labels(self, label_names: [Text]) fails Problem {
-  expected = @process().factors.size
-  if label_names.size != expected { fail :wrong_label_count(expected, label_names.size) }
 }

@@ -1,7 +1,27 @@
-// Checks the results that are reported, singly or in a sheet. Whatever changes a result collects
-// the runs' new outcomes, by their positions, and then makes one call of History.set_outcomes.
+// Checks the runs and results that the calls are given, and puts them on record. Whatever changes a
+// result collects the runs' new outcomes, by position, and makes one call of History.set_outcomes.
 
 part of offsets
+
+fn Controller.add_run(edit self, take run: Run) fails Problem {
+  claim succeeds
+    == ((old run).labels.size == @process().factors.size
+      and not old @positions.has((old run).name)
+      and has_usable_result(:run(old run)))
+  claim if succeeds { @has_added(old self, :run(old run)) } else { identical(self, old self) }
+
+  @check_labels(run.labels)
+  if @positions.has(run.name) { fail :duplicate_run(run.name) }
+  if run.measured is some(measured) and not is_usable(measured) { fail :unusable_number(measured) }
+  if run.is_confirmed and run.measured is none { fail :no_result(run.name) }
+  @positions[run.name] = @history.events.size
+  @history.add(:run(run))
+}
+
+fn Controller.check_labels(self, label_names: [Text]) fails Problem {
+  expected = @process().factors.size
+  if label_names.size != expected { fail :wrong_label_count(expected, label_names.size) }
+}
 
 // The rules for reporting a result. If it's new, it's added to the outcomes.
 inline fn Controller.collect_result(
@@ -19,6 +39,7 @@ inline fn Controller.collect_result(
   if first != measured { fail :already_reported(name) }
 }
 
+// Checks a whole sheet, and returns the outcomes that aren't on record yet.
 fn Controller.collect_sheet(self, sheet: [Entry]) -> Map<Size, Outcome> fails RefusedEntry {
   claim succeeds == @accepts(sheet, sheet.size)
   claim if fails refusal { @is_first_refusal(sheet, refusal) }
