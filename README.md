@@ -1,7 +1,18 @@
 # offsets
-Run to run control for a shop where many kinds of job share many machines. You label each run with its factors, and report its setting and, whenever it comes, its result. The package separates the error into a bias for each label, and recommends the next setting with its uncertainty, even for a combination that was never run. If past runs can't determine a combination, it asks for a pilot run. With a limit, it also holds back wild results, and says when a label may have shifted.
+This package tells you what setting to use for the next job, in a shop where many kinds of job share many machines. Each machine and each material misses the target a little differently, and the package learns by how much from the results that you measure.
 
-Add it to a Stet program with `stet add PATH/TO/THIS/FOLDER shop/offsets`.
+You describe the process by its *factors*, such as the tank and the metal. Each run has one *label* for each factor, such as tank A and steel. The package splits the error into a bias for each label, so it can recommend a setting even for a combination that was never run. If past runs can't determine a combination, it asks for a *pilot*, which is a trial run that you record like any other. It can also hold back wild results, and tell you when a label may have shifted.
+
+## Getting a setting
+The package is a library for Stet programs. In the folder above this one, which is taken to be named offsets, create a program and add the package to it:
+
+```sh
+stet new plating tool empty
+cd plating
+stet add ../offsets shop/offsets
+```
+
+Replace src/main.stet with the program below. Its setting is the minutes that a part spends in a plating tank, and its result is the coating's thickness. It records three jobs, reports their results in any order, and asks how to get a thickness of 25 in a fourth.
 
 ```stet
 import shop/offsets { Controller, Factor, Increments, Process }
@@ -26,7 +37,7 @@ fn main() {
   controller.report("job 1", 26.0)
   controller.report("job 2", 28.0)
 
-  // Brass has never been in tank B. This prints "use 39.000000000, ± 0.20 in the result".
+  // Brass has never been in tank B.
   match controller.recommend(["B", "brass"], target: 25.0) {
     :ready(next) =>
       Console.print("use {next.setting}, ± {next.result_uncertainty.to_fixed(2)} in the result")
@@ -37,7 +48,68 @@ fn main() {
 }
 ```
 
-demo/main.stet is a longer example, with pilots and a reset. Build it with `stet build demo/main.stet -o tmp/demo`.
+`stet run src/main.stet` then prints:
+
+```text
+use 39.000000000, ± 0.20 in the result
+```
+
+For each later job, call `recommend`, then `start_run` with the setting that you used, and `report` when the result comes. For a longer example, with pilots and a reset, run `stet run demo/main.stet` in this folder.
+
+## What's proved and what's only tested
+The proofs cover which results count, in what order, and how the advice follows from the estimates. **That the estimates and their uncertainties are right is only tested,** and every ideal setting, expected result and surprise depends on them.
+
+These rules are proved for calls that return, and rely on the claims of Stet's own libraries. offsets.stet and laws/ state them exactly.
+- **Run order.** Verdicts, doubts and advice depend only on the process, the limit, and the runs and resets on record, which are judged and applied in run order. If the calls are accepted, it doesn't matter which run is reported first, or when a result is confirmed or the limit is set.
+- **Pilots.** A pilot is asked for exactly when the combination's total bias can't be worked out by adding and subtracting multiples or fractions of the runs whose results count. A label that's reset is a new one from then on.
+- **Settings.** A recommended setting is the permitted one that's nearest to the ideal, and the lower of two that tie. If there's no pilot or doubt, it's `:out_of_range` exactly when that's more than half a step away. Both rules go by the ideal setting rounded to nine places.
+- **Resets.** A reset removes no result, and changes no verdict and no other estimate. Advice for a combination without that label stays the same, apart from its uncertainties.
+- **Held results.** A result is held exactly when its surprise either way is more than the limit, and it isn't confirmed. Every estimate, uncertainty, setting and pilot flag is then what it would be with no limit, had the held results never been reported.
+- **Doubts.** A label is in doubt exactly when its last three results since its last reset are all held, passing over pilots that count. A combination that has it is never `:ready`. A pilot that's asked for and reported at once never ends a doubt.
+- **Sheets.** A sheet gives the same record as its entries would one by one, or else is refused for the same entry and problem. It never replaces a result, or drops a confirmation.
+- **Saving.** Loading accepts what `to_json` wrote, and gives the same verdicts, doubts and advice.
+- **Refusals.** A refused call changes nothing.
+- **Panics.** No index is out of range, and no integer arithmetic on settings overflows. That doesn't rule out running out of memory, filling a list or a map, or a panic inside a library.
+
+Two rules are checked on every call that needs them, which panics if one fails: the ideal setting isn't NaN, and the pilot test's divisions by a common divisor leave no remainder.
+
+These are only tested:
+- The estimates, uncertainties and surprises agree with a slow model on random histories, even with spreads that are hundreds of millions of times the noise.
+- After results of up to ±1e20 in the example's process, each ideal setting is right to a millionth, or to nine digits if it's huge. The most extreme processes and results leave every number finite.
+- A reset keeps the other uncertainties, to within a millionth of their size.
+- A simulated plant stays on target, and misses by as much as the uncertainty says.
+- A limit of 2 holds good results as often as "Choosing a limit" says. The figures for other limits are only calculated or measured, as are the times.
+- The messages, the order of the lists, the rounding of an ideal setting that's too large for a `Setting`, and the refusal of a damaged file are right. So is the `Problem` that a call gives, though for reports and sheets that's proved.
+
+## Limits, and what to do about them
+The sections after this one explain held results, doubts and sheets.
+
+### What the advice can miss
+- **A bias that only one pairing of labels has isn't flagged,** and doesn't show in the uncertainty. The package assumes that factors don't interact, and spreads such a bias over the pairing's labels. The pairing can stay `:ready` while all its own results are held, so check `held_runs()` too.
+- **A wrong `gain` isn't flagged,** and doesn't show in the uncertainty either. With a limit, it has good results held. If the surprises follow the setting, measure the gain again, and make a new controller with it.
+- **Drift never asks for a pilot,** however many runs a machine has had since its last result. It only widens the uncertainty, so check `result_uncertainty` too.
+- **Only labels fall into doubt,** so a process with no factors never does. Watch `held_runs()`, or give it a factor with a single label.
+- **Advice that asks for a pilot names no doubts.** Look at `labels_in_doubt()` before you run one.
+- **A pilot that's reported late can end a doubt,** since the later runs are then judged afresh. Report it before you start another run.
+- **A pilot on a machine that has shifted, before its reset is recorded, puts the shift on the new label.** Withdraw the pilot's result, even if you've since recorded the reset.
+
+### Mending the record
+- **A reset can't be undone or dated back, and a run's labels and setting can't be corrected.** Record a reset before the machine's next run. When two labels are in doubt, try each with another partner that needs no pilot, before you reset one. If a run was recorded wrongly, withdraw its result, or leave it unreported.
+- **A sheet can only be withdrawn a run at a time,** which is slow for a large one. Save with `to_json()` first, so that you can load that instead.
+- **Sending a sheet again brings back a withdrawn result,** as a single report would, or is refused if the run has a different one by then. When you withdraw a result, mend its sheet too, by correcting or removing the entry.
+- **A saved file has no checksum.** One that's cut short or has a misspelled field is refused, but a changed number that's still valid is accepted.
+
+### Large numbers
+- **Numbers have ranges.** A `Setting` is an exact decimal with nine places, up to about ±9 billion. Other numbers have to be within ±1e30, and a spread or a drift can be up to 1e9 times the noise.
+- **A huge result that counts can leave the advice wild.** With no limit, or once it's confirmed, a result counts however large it is. In the first example's process, the advice is what all the results that count justify, for results of up to ±1e20. Since tanks drift, a few hundred good results outweigh a huge one for their own combination, but other combinations can stay out of range until it's withdrawn or held.
+- **A result beyond ±1e20 can leave the advice wrong, with no warning,** since the filter has only about 32 digits. Withdraw it, or set a limit so that it's held, and don't confirm it. It then leaves no trace.
+- **Wider spreads leave less room for huge results.** As a measured rule of thumb, rounding can move an expected result by 1e-29 × the largest result × (1 + the widest spread / `noise`)². Keep that well below `noise`.
+
+### What's slow or large
+The whole history is kept, at about 650 bytes a run at the peak of a save and load. "Size and speed" gives the usual times, and three things are much slower:
+- **A large backlog that's reported one by one.** With 20,000 waiting runs and 30 labels, that takes minutes. To catch up, or to import old records, give all the results to `report_sheet` in one call, which took 0.1 s.
+- **Ever more labels,** as when each lot of material is one. No label is ever dropped, and memory grows with the square of their number too. With 3,000 labels and 15,000 results, it peaked at about 1 GB, and loading took up to four minutes.
+- **Many factors with many labels.** The exact pilot test is slow until the runs have connected the labels. Six factors of 100 labels each, combined at random, averaged 5 ms over their first 700 runs, or 60 ms with late results. With 160 labels each and late results, 1,500 runs took over three minutes.
 
 ## Describing a process
 A Kalman filter estimates the biases in this model:
@@ -54,14 +126,14 @@ A Kalman filter estimates the biases in this model:
 | A factor's `drift` | How far a label's bias moves with each run that has it. With 0, old results count as much as new ones. |
 | `increments` | The permitted settings: `lowest`, `lowest + step` and so on, up to `highest`. |
 
-Spreads, drifts, noise and uncertainties are standard deviations, and the uncertainties are only as good as these figures. A `Setting` is an exact decimal with nine places, up to about ±9 billion. Other numbers have to be within ±1e30, and a spread or a drift can be up to 1e9 times the noise.
+Spreads, drifts, noise and uncertainties are standard deviations, and the uncertainties are only as good as these figures.
 
 ## Calls
 | Call | What it does |
 |-|-|
-| `recommend(labels, target)` | Returns the first of `:needs_pilot`, `:in_doubt`, `:out_of_range` and `:ready` that applies, each with a setting, the result to expect and their uncertainties. Labels are in the order of the factors. |
+| `recommend(labels, target)` | Returns the first of `:needs_pilot`, `:in_doubt`, `:out_of_range` and `:ready` that applies, each with a setting, the result to expect and their uncertainties. Labels are in the order of the factors. A target is out of range if the ideal setting is more than half a step beyond the permitted ones. |
 | `start_run(name, labels, setting)` | Records the next run, with the setting that was really used. |
-| `report(name, measured)` | Reports a result, however late. A run that's never measured holds nothing up. |
+| `report(name, measured)` | Reports a result, however late. A run that's never measured holds nothing up. The same result again does nothing, and a different one is refused until the first is withdrawn, even if that's held. |
 | `report_sheet(entries)` | Reports a whole sheet of results, or none of them if one is refused. |
 | `withdraw(name)` | Takes back a wrong result, so that it can be reported again. That drops its confirmation too. |
 | `set_limit(limit)`, `limit()` | Set and show how surprising a result may be and still count. It's from 1 to 1e30, or `none`, as it is at first. |
@@ -89,8 +161,6 @@ controller.report_sheet(sheet) catch refusal { Console.print("{refusal}") }
 ```
 
 The entries are taken from first to last, by the rules of `report`. So a result that its run already has does nothing. A wild result is accepted and held, so look at `held_runs()` afterwards.
-
-**When you withdraw a result, mend its sheet too,** by correcting or removing the entry. Otherwise sending the sheet again brings the result back, as a single report would, or is refused if the run has a different one by then.
 
 If an entry would be refused, **nothing in the sheet is reported,** so correct it and send the whole sheet again. The call fails with a `RefusedEntry`, which has the first such entry's `place`, counting from 1, and the `problem` that `report` would give. Its message says both, as in "entry 4 of the sheet: run job 1 already has a different result". That other result may be on record, or earlier in the same sheet.
 
@@ -124,65 +194,8 @@ Advice for a combination with a label in doubt is `:in_doubt`, unless it needs a
 
 A held result counts against all its run's labels. If steel's last three runs were all in a tank that shifted, steel is in doubt too, and resetting the tank doesn't clear it. Nor does the tank's pilot with steel. Steel's next result that counts and isn't a pilot does, as in a tank that's already known.
 
-### Huge results
-With no limit, or once it's confirmed, a result counts however large it is. In the first example's process, the advice is what all the results that count justify, for results of **up to ±1e20**. That advice may itself be wild. Since tanks drift, a few hundred good results outweigh a huge one for their own combination, but other combinations can stay out of range.
-
-Results of up to ±1e30 are accepted, but the filter has only about 32 digits, so one beyond ±1e20 can leave the advice wrong, with no warning. **Withdraw it, or set a limit** so that it's held, and don't confirm it. It then leaves no trace.
-
-Wider spreads leave less room. As a measured rule of thumb, rounding can move an expected result by 1e-29 × the largest result × (1 + the widest spread / `noise`)². Keep that well below `noise`.
-
-## Limits to work around
-- **Advice that asks for a pilot names no doubts.** Look at `labels_in_doubt()` before you run one.
-- **A pilot on a machine that has shifted, before its reset is recorded, puts the shift on the new label.** Withdraw the pilot's result, even if you've since recorded the reset.
-- **A reset can't be undone or dated back, and a run's labels and setting can't be corrected.** Record a reset before the machine's next run. When two labels are in doubt, try each with another partner that needs no pilot, before you reset one. If a run was recorded wrongly, withdraw its result, or leave it unreported.
-- **Only labels fall into doubt,** so a process with no factors never does. Watch `held_runs()`, or give it a factor with a single label.
-- **A sheet can only be withdrawn a run at a time,** which is slow for a large one. Save with `to_json()` first, so that you can load that instead.
-- **A wrong `gain` isn't flagged.** With a limit, it has good results held. If the surprises follow the setting, measure the gain again, and make a new controller with it.
-
-## What's proved
-The proofs cover which results count, in what order, and how the advice follows from the estimates. **That the estimates and their uncertainties are right is only tested.** Every ideal setting, expected result and surprise below depends on them.
-
-The rules hold for calls that return, and rely on the claims of Stet's own libraries. They're stated in offsets.stet and laws/.
-- **Run order.** After every call, what the controller knows is exactly what judging and applying its runs and resets in order would give. Verdicts, doubts and advice depend on nothing but the process, the limit and that record. A report or a confirmation changes only its own run's record. As long as both orders are accepted, it makes no difference:
-  - which of two runs is reported first
-  - whether you confirm a result, or set the limit, before or after a report, a confirmation, a reset or the start of a run
-- **Sheets.** A sheet is accepted exactly when reporting its entries one by one would be. It then gives the same record, and so the same verdicts, doubts and advice. Otherwise its refusal has the place and the problem of the first report that would be refused. A sheet never replaces a result that's on record, and never drops a confirmation. The refusal's message is only tested, and the speed is only measured.
-- **Held results.** A result is held exactly when there's a limit, its surprise either way is more than that, and it isn't confirmed. Every estimate, uncertainty, setting and pilot flag is exactly what a controller with no limit gives, if it was never told the held results. `held_runs()` has just the held runs.
-- **Doubts.** `labels_in_doubt()` has just the labels whose last three results are all held, among the runs started since the label's last reset, passing over pilots that count. Starting a pilot that's asked for, and reporting it at once, never ends a doubt. A late one can, since the later runs are then judged afresh. A combination with a label in doubt is never `:ready`. Unless it needs a pilot, it's `:in_doubt`, and names just those labels, in the order of the factors. With no limit, nothing is held or in doubt.
-- **Pilots.** Here a run is measured if it has a result that counts. A pilot is asked for exactly when the combination's total bias can't be worked out by adding and subtracting multiples or fractions of the measured runs (specs/inference.stet). A label that's reset counts as a new one from then on. That holds for any number of factors, labels and runs. So:
-  - A label needs a pilot if it's new, if none of its runs is measured, or if no run that started after its last reset is.
-  - A combination that has been measured needs no pilot, until one of its own labels is reset, or the result is withdrawn or comes to be held.
-  - If the labels' biases could be off in a way that no measured run would show, that can't affect a combination that gets no pilot. This leaves out:
-    - Drift, which only widens the uncertainty. A drifting machine needs no pilot however many runs it has had since its last result, so check `result_uncertainty` too.
-    - A wrong `gain`, or a bias that only one pairing of labels has. Neither shows in the uncertainty. Such a pairing can stay `:ready` while all its own results are held, so check `held_runs()` too.
-- **Resets.** A reset removes no run or result, and changes no verdict. It leaves the estimates of the common bias and of every other label exactly as they were. A combination without that label keeps its flag, its labels in doubt, its setting, its ideal setting and its expected result. That the uncertainties are kept is only tested.
-- **Settings.** A recommended setting is always a permitted one. No other is nearer to the ideal setting, and the lower of two that tie wins. Advice that needs no pilot and isn't in doubt is `:out_of_range` exactly when no permitted setting is within half a step of the ideal one. Both rules go by the ideal setting rounded to nine places. Rounding one that's too large for a `Setting` is only tested.
-- **Saving.** Loading never refuses what `to_json` wrote, and gives back the same process, limit, events and confirmations, and so the same verdicts, doubts and advice.
-- **Refusals.** A refused `start_run`, `report`, `report_sheet`, `confirm`, `withdraw`, `reset` or `set_limit` changes nothing. Exactly when each is refused is proved too, as it is for `recommend` and for creating a controller. Which `Problem` is given is only tested, except for reports and sheets.
-- **Labels.** `labels()` has just the labels that were run, and `bias` has an answer for just those.
-- **Panics.** No index in this package is out of range, and none of its integer arithmetic on settings overflows. It has two panics of its own, which are listed next.
-
-## What's checked at run time
-- The ideal setting isn't NaN, or `recommend` panics. The limits on a process are meant to rule that out, but that's only tested.
-- When the pilot test divides its integers by their greatest common divisor, nothing remains, or the call panics. That divisor comes from the `big` library, which only tests it.
-
-The proofs don't rule out running out of memory, filling a list or a map, or a panic inside a library.
-
-## What's only tested
-Nothing is proved about whether the Kalman filter's numbers are the right ones.
-- The estimates and uncertainties that `recommend`, `bias` and `common_bias` give, against a model that solves for all the runs at once. The histories are random, with late, withdrawn and missing results and resets. Most are small, and nine have over 200 runs and 16 to 40 labels for each factor. The flags are compared with the model's too.
-- The expected results, uncertainties and surprises in the verdicts, against the same model, with wild results, confirmations and limits. The doubts are compared with the model's too.
-- The order of `held_runs()`, and that labels are listed in the order that they first appeared.
-- That the estimates still agree with that model when the spreads are hundreds of millions of times the noise, including the guess for a pilot.
-- That results of up to ±1e20 leave every ideal setting right to within a millionth, or to nine digits if it's huge. That's against a filter with 115 decimal places, on random histories of the first example's process.
-- That a reset keeps the other uncertainties, to within a millionth of their size, with spreads of up to 1e9 times the noise. They're rounded anew, so their last digits may change.
-- That a simulated plant stays on target, and misses by as much as the uncertainty says. With a slipped decimal point in one result of 500, its typical miss is over 5, and under 0.62 with a limit of 4.
-- How often a limit of 2 holds good results, with slow and fast drift. The figures for other limits are only calculated or measured.
-- That the most extreme processes that are accepted still give sound answers, and that the wildest results leave every number finite.
-- That a file is refused if it's cut short or has a misspelled field. There's no checksum, so a changed number that's still valid is accepted.
-
 ## Size and speed
-The whole history is kept, at about 650 bytes a run at the peak of a save and load, and loading applies it all again. A result takes time in proportion to the square of the number of labels, and a late one also repeats the runs since its own, and up to twice as many before it. A run with no result costs very little. bench/main.stet measured these times for recommending, starting and reporting one run, with three factors:
+Loading applies the whole history again. A result takes time in proportion to the square of the number of labels, and a late one also repeats the runs since its own, and up to twice as many before it. A run with no result costs very little. bench/main.stet measured these times for recommending, starting and reporting one run, with three factors:
 
 | Labels in all | Runs | Prompt results | Up to 50 runs late | Saving and loading |
 |-:|-:|-:|-:|-:|
@@ -202,7 +215,15 @@ A sheet repeats the runs just once, like a single late report for the earliest r
 | 30 | 1,000,000 | 4.1 s | 7.0 s | 0.06 ms | 0.24 ms |
 | 300 | 20,000 | 1.7 s | 3.3 s | 1.4 ms | 5.4 ms |
 
-Three things are much slower:
-- **A large backlog that's reported one by one.** With 20,000 waiting runs and 30 labels, that takes minutes. To catch up, or to import old records, give all the results to `report_sheet` in one call, which took 0.1 s.
-- **Ever more labels,** as when each lot of material is one. No label is ever dropped, and memory grows with the square of their number too. With 3,000 labels and 15,000 results, it peaked at about 1 GB, and loading took up to four minutes.
-- **Many factors with many labels.** The exact pilot test is slow until the runs have connected the labels. Six factors of 100 labels each, combined at random, averaged 5 ms over their first 700 runs, or 60 ms with late results. With 160 labels each and late results, 1,500 runs took over three minutes.
+## Where things are
+| Place | What's there |
+|-|-|
+| offsets.stet | Every public call, with its claims. Its parts recording.stet and saving.stet check what's recorded and what's loaded. |
+| history.stet | The events in run order, and their replay after a change. verdicts.stet decides which results are held, and doubts.stet tracks the doubts. |
+| knowledge.stet | What's known at one point in the history. estimator.stet is the Kalman filter, precise.stet is its arithmetic, and blind_spots.stet is the exact pilot test. |
+| process.stet, increments.stet | The description of a process, and the choice of a permitted setting. |
+| laws/, specs/, proofs/ | None of this runs. laws/ has the laws about several calls, which proved.stet gathers. specs/ has definitions for claims, and others come last in their own files. proofs/ has lemmas. |
+| tests/, test/ | tests/ has the tests of the whole package, by topic, and a module's own are beside it. test/ is where Stet looks for scripts, and has the one that checks speed. |
+| demo/, bench/, saved/ | The longer example, the benchmark, and Stet's record of the saved format. |
+
+The public calls take a list of labels' names as `labels`. Inside the package that's `label_names`, and `labels` are `Label` values. To check a change, run `stet prove --thorough` and `stet test --thorough --scripts`.
