@@ -68,7 +68,7 @@ These rules are proved for calls that return, and rely on the claims of Stet's o
 - **Doubts.** A label is in doubt exactly when its last three results since its last reset are all held, passing over pilots that count. A combination that has it is never `:ready`. A pilot that's asked for and reported at once never ends a doubt.
 - **Sheets.** A sheet gives the same record as its entries would one by one, or else is refused for the same entry and problem. It never replaces a result, or drops a confirmation.
 - **Saving.** Loading accepts what `to_json` wrote, and gives the same verdicts, doubts and advice.
-- **Refusals.** A refused call changes nothing.
+- **Refusals.** A refused call changes nothing, and its claims say exactly when it's refused.
 - **Panics.** No index is out of range, and no integer arithmetic on settings overflows. That doesn't rule out running out of memory, filling a list or a map, or a panic inside a library.
 
 Two rules are checked on every call that needs them, which panics if one fails: the ideal setting isn't NaN, and the pilot test's divisions by a common divisor leave no remainder.

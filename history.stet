@@ -103,7 +103,6 @@ pub fn History.set_outcomes(edit self, outcomes: Map<Size, Outcome>) {
   if outcomes.is_empty() { return }
   spec before = @events
   earliest = write_outcomes(edit @events, outcomes)
-  proof alike_is_possible(@process, before, @events)
   prove every at in 0..=earliest { identical(@events[..at], before[..at]) }
   (@knowledge, @doubts) =
     replay(@process, @limit, @events, earliest, edit @verdicts, edit @snapshots)
@@ -190,6 +189,8 @@ fn replay(
 
     // The doubts keep step with the knowledge, which says whether the next run is a pilot.
     invariant has_tracked(doubts, process, limit, events[..at])
+
+    // The verdicts before the snapshot still hold, and those since have been judged afresh.
     invariant every earlier in 0..at {
       identical(verdicts[earlier], last_verdict(process, limit, events[..earlier + 1]))
         and suits(verdicts[earlier], events[earlier], limit)

@@ -1,5 +1,4 @@
-// What a reset or a pilot does to doubts, what the verdicts do to the events that count, and why
-// new results leave a history possible.
+// What a reset or a pilot does to doubts, and what the verdicts do to the events that are applied.
 
 part of history
 
@@ -43,11 +42,4 @@ pub proof fn applied_by_verdicts(process: Process, limit: F64?, events: [Event])
   if events.size > 0 {
     applied_by_verdicts(process, limit, events[..events.size - 1])
   }
-}
-
-proof fn alike_is_possible(process: Process, before: [Event], after: [Event]) {
-  require is_possible(process, before) and after.size == before.size
-  require every at, event in before { are_alike(event, after[at]) }
-
-  claim is_possible(process, after)
 }
